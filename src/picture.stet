@@ -1,0 +1,107 @@
+// Draws the fairground from above, as large as its frame allows.
+import math { tau }
+import extra/tui { Color, Frame, Style }
+import ./fair { Bearing, Fair, Ring, Seat, full_turn }
+
+// The picture brings its own background, so that it looks the same on a light terminal.
+pub const night: Color = :numbered(16)
+
+// A deck is painted in two alternating stripes, and its arrows and name in `bright`.
+pub data Paint { bright: Color, stripes: [Color; 2] }
+
+pub table paint_of(ring: Ring) -> Paint {
+  :teacups   => Paint { bright: :numbered(218), stripes: [:numbered(89), :numbered(53)] }
+  :swans     => Paint { bright: :numbered(123), stripes: [:numbered(30), :numbered(23)] }
+  :cockerels => Paint { bright: :numbered(215), stripes: [:numbered(94), :numbered(58)] }
+  :dragons   => Paint { bright: :numbered(120), stripes: [:numbered(28), :numbered(22)] }
+  :gondolas  => Paint { bright: :numbered(111), stripes: [:numbered(19), :numbered(17)] }
+  :gallopers => Paint { bright: :numbered(210), stripes: [:numbered(88), :numbered(52)] }
+}
+
+// The arrow for clockwise travel in each eighth of the circle, starting at the top.
+const arrows = ["→", "↘", "↓", "↙", "←", "↖", "↑", "↗"]
+
+// Positions on the ground are measured in decks: the middle of the innermost deck is at radius
+// 0.75, and each one after it is 1 farther out.
+const ground_radius = 6.0
+
+fn radius_of(ring: Ring) -> F64 { F64(Int(ring)) + 0.75 }
+
+// How the ground maps to a frame: the cell in the middle, and the size of a deck in cells.
+data Scale { middle: (F64, F64), columns_per_deck: F64, rows_per_deck: F64 }
+
+// A cell is about twice as tall as it's wide.
+fn Scale.of(frame: Frame) -> Scale {
+  (columns, rows) = (F64(frame.columns), F64(frame.rows))
+  rows_per_deck = min(rows, columns / 2.0) / (2.0 * ground_radius)
+  Scale {
+    middle: (columns / 2.0, rows / 2.0),
+    columns_per_deck: 2.0 * rows_per_deck,
+    rows_per_deck,
+  }
+}
+
+// The column and row of a point on the ground, with the fraction of a cell.
+fn Scale.point_at(self, radius: F64, bearing: Bearing) -> (F64, F64) {
+  angle = F64(bearing) / F64(full_turn) * tau
+  x = @middle.0 + radius * angle.sin() * @columns_per_deck
+  y = @middle.1 - radius * angle.cos() * @rows_per_deck
+  (x, y)
+}
+
+fn Scale.cell_at(self, radius: F64, bearing: Bearing) -> (Int, Int) {
+  (x, y) = @point_at(radius, bearing)
+  (whole(x), whole(y))
+}
+
+fn whole(x: F64) -> Int {
+  x.floor().to_int() else panic("a position on the screen is finite")
+}
+
+// The radius and bearing of the middle of a cell.
+fn Scale.ground_at(self, column: Int, row: Int) -> (F64, Bearing) {
+  east = (F64(column) + 0.5 - @middle.0) / @columns_per_deck
+  north = (@middle.1 - F64(row) - 0.5) / @rows_per_deck
+  bearing = whole(east.atan2(north) / tau * F64(full_turn)).floor_mod(full_turn)
+  ((east * east + north * north).sqrt(), bearing)
+}
+
+// The fairground at one beat, laid out for one frame.
+type Scene { fair: read Fair, beat: Size, scale: Scale }
+
+// The color of the ground in a cell. Each place on a deck is one stripe.
+fn Scene.ground_color(self, column: Int, row: Int) -> Color {
+  (radius, bearing) = @scale.ground_at(column, row)
+  ring = Ring.all.first_where(each => (radius_of(each) - radius).abs() < 0.3) else return night
+  from_first = fair.clockwise_from(@fair.bearing_of(Seat { ring, place: 0 }, @beat), bearing)
+  nearest_place = (from_first * ring.places + full_turn / 2) / full_turn
+  paint_of(ring).stripes[nearest_place % 2]
+}
+
+// Draws one character on a deck, over its stripes.
+fn Scene.mark(self, edit frame: Frame, ring: Ring, bearing: Bearing, glyph: Str, color: Color) {
+  (column, row) = @scale.cell_at(radius_of(ring), bearing)
+  frame.put(column, row, glyph, Style { color, background: @ground_color(column, row) })
+}
+
+fn Scene.draw_decks(self, edit frame: Frame) {
+  for row in 0..frame.rows {
+    for column in 0..frame.columns {
+      frame.put(column, row, " ", Style { background: @ground_color(column, row) })
+    }
+  }
+
+  for ring in Ring.all {
+    for place in 0..ring.places by 3 {
+      bearing = @fair.bearing_of(Seat { ring, place }, @beat)
+      eighth = (bearing * 8 + full_turn / 2) / full_turn
+      arrow = arrows[(eighth + if @fair.velocity(ring) > 0 { 0 } else { 4 }) % 8]
+      @mark(edit frame, ring, bearing, arrow, paint_of(ring).bright)
+    }
+  }
+}
+
+pub fn draw(edit frame: Frame, grounds: Fair, beat: Size) {
+  scene = Scene { fair: grounds, beat, scale: Scale.of(frame) }
+  scene.draw_decks(edit frame)
+}
