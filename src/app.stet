@@ -1,10 +1,15 @@
 // The state of the game. This module knows nothing about the screen.
-import ./fair { Fair }
+import ./fair { Fair, Gap, Railing, Spot }
+import ./round { Round }
 
-pub type App { pub readonly fair: Fair, pub readonly beat: Size = 0 }
+pub type App { pub round: Round }
 
 pub fn App.new() -> App {
-  App { fair: Fair { speeds: [10, 9, 8, 7, 6, 5], is_middle_clockwise: true } }
-}
+  gaps = Railing.all.flat_map(railing => {
+    hour = Int(railing) + 1
+    List<Gap>() + [Gap { railing, hour }, Gap { railing, hour: hour + 6 }]
+  })
 
-pub fn App.tick(edit self) { @beat += 1 }
+  grounds = Fair { speeds: [10, 9, 8, 7, 6, 5], is_middle_clockwise: true, gaps }
+  App { round: Round.new(grounds, Spot { ring: :gallopers, bearing: 0 }) }
+}

@@ -1,4 +1,4 @@
-// The fairground: six carousels, one inside another, and how they turn.
+// The fairground: six carousels, one inside another, and how the collector gets about on them.
 //
 // Time is counted in beats and angles in whole numbers, so nothing drifts however long a ride runs.
 
@@ -24,11 +24,40 @@ pub table Ring | title: Str  | places: Int {
 // One place on one carousel.
 pub data Seat { ring: Ring, place: Size } where place < ring.places
 
-pub data Fair { speeds: [Speed; 6], is_middle_clockwise: Bool }
+// The railings stand still, between the rings. A gap reaches `half_gap` to each side of its middle,
+// which is a wider angle in a smaller railing so that it can still be seen.
+pub table Railing | inner: Ring | outer: Ring | half_gap: Int {
+  first           | :teacups    | :swans      | 100
+  second          | :swans      | :cockerels  | 64
+  third           | :cockerels  | :dragons    | 48
+  fourth          | :dragons    | :gondolas   | 40
+  fifth           | :gondolas   | :gallopers  | 34
+}
+
+// Gaps are placed like the hours on a clock, which gives each one a name.
+pub type Hour = Int where 1 <= it <= 12
+pub data Gap { railing: Railing, hour: Hour }
+
+pub data Fair { speeds: [Speed; 6], is_middle_clockwise: Bool, gaps: List<Gap> }
+
+// Where the collector stands. The places are for riders, so this can be anywhere on a ring.
+pub data Spot { ring: Ring, bearing: Bearing }
+
+pub table Way | rings: Int {
+  inward      | -1
+  outward     | 1
+}
 
 // How far it is from one bearing to another, going clockwise.
 pub fn clockwise_from(from: Bearing, to: Bearing) -> Bearing {
   if to >= from { to - from } else { to - from + full_turn }
+}
+
+// The angle between two bearings, the short way around.
+pub fn angle_between(a: Bearing, b: Bearing) -> Int {
+  claim result == min((a - b).abs(), full_turn - (a - b).abs())
+
+  min(clockwise_from(a, b), clockwise_from(b, a))
 }
 
 // How far a ring turns clockwise in a beat. It's negative if the ring turns the other way.
@@ -59,4 +88,68 @@ pub proof fn riders_keep_their_order(fair: Fair, first: Seat, second: Seat, beat
   claim clockwise_from(fair.bearing_of(first, beat), fair.bearing_of(second, beat))
       * first.ring.places
     == (second.place - first.place) * full_turn
+}
+
+pub fn Gap.bearing(self) -> Bearing { @hour % 12 * (full_turn / 12) }
+
+pub fn Gap.spans(self, bearing: Bearing) -> Bool {
+  angle_between(@bearing(), bearing) <= @railing.half_gap
+}
+
+pub fn Gap.is_beside(self, spot: Spot, way: Way) -> Bool {
+  near_side = if way is :inward { @railing.outer } else { @railing.inner }
+  spot.ring == near_side and @spans(spot.bearing)
+}
+
+// The gap that the collector could step through right now.
+pub fn Fair.gap_beside(self, spot: Spot, way: Way) -> Gap? {
+  @gaps.first_where(gap => gap.is_beside(spot, way))
+}
+
+// Whether the collector at `from` is in a gap of the railing between that ring and `to`.
+pub spec fn is_open_between(fair: Fair, from: Spot, to: Ring) -> Bool {
+  any gap in fair.gaps {
+    sides = (gap.railing.inner, gap.railing.outer)
+    (sides == (from.ring, to) or sides == (to, from.ring)) and gap.spans(from.bearing)
+  }
+}
+
+// Where the collector is one beat later. `lean` is the way that they want to step, if any.
+pub fn Fair.next_spot(self, spot: Spot, lean: Way?) -> Spot {
+  // Either the ride carries them, or they step where they meant to, straight through a gap.
+  claim if result.ring == spot.ring {
+    result.bearing == @carry(spot.ring, spot.bearing, 1)
+  } else {
+    result.bearing == spot.bearing
+      and is_open_between(self, spot, result.ring)
+      and lean is some(way)
+      and Int(result.ring) == Int(spot.ring) + way.rings
+  }
+
+  // An open gap always lets them through.
+  claim if lean is some(way) {
+    every ring in Ring.all {
+      if Int(ring) == Int(spot.ring) + way.rings and is_open_between(self, spot, ring) {
+        result.ring == ring
+      }
+    }
+  }
+
+  if lean is some(way) and @gap_beside(spot, way) is some(gap) {
+    ring = if way is :inward { gap.railing.inner } else { gap.railing.outer }
+    return Spot { ring, bearing: spot.bearing }
+  }
+
+  Spot { ring: spot.ring, bearing: @carry(spot.ring, spot.bearing, 1) }
+}
+
+// The first gap on that side that the ride will bring the collector to, if there's any.
+pub fn Fair.next_gap(self, spot: Spot, way: Way) -> Gap? {
+  var ahead = spot
+  for _ in 0..full_turn {
+    if @gap_beside(ahead, way) is some(gap) { return gap }
+    ahead = @next_spot(ahead, none)
+  }
+
+  none
 }

@@ -1,4 +1,11 @@
-const sample = Fair { speeds: [10, 9, 8, 7, 6, 5], is_middle_clockwise: true }
+const top_gap = Gap { railing: :fifth, hour: 12 }
+const right_gap = Gap { railing: :fifth, hour: 3 }
+
+const sample = Fair {
+  speeds: [10, 9, 8, 7, 6, 5],
+  is_middle_clockwise: true,
+  gaps: [top_gap, right_gap],
+}
 
 test "each ring is larger than the one inside it" {
   for index in 1..6 { expect Ring.all[index].places > Ring.all[index - 1].places }
@@ -20,4 +27,26 @@ test "riders are still in order after a century" {
     bearing = sample.bearing_of(Seat { ring: :teacups, place }, beat)
     expect clockwise_from(first, bearing) == place * 240
   }
+}
+
+fn ring_after(ring: Ring, bearing: Bearing, way: Way) -> Ring {
+  sample.next_spot(Spot { ring, bearing }, way).ring
+}
+
+test "a gap at the top is open on both sides of bearing 0, and from both rings" {
+  bearing: Bearing = each(1406, 1439, 0, 34)
+  expect ring_after(:gallopers, bearing, :inward) == :gondolas
+  expect ring_after(:gondolas, bearing, :outward) == :gallopers
+}
+
+test "a railing can't be crossed just beside a gap, or by another railing's gap" {
+  expect ring_after(:gallopers, each(1405, 35), :inward) == :gallopers
+  expect ring_after(:gondolas, 0, :inward) == :gondolas
+  expect ring_after(:gallopers, 0, :outward) == :gallopers
+}
+
+test "the next gap is the one that the ride is turning toward" {
+  expect sample.next_gap(Spot { ring: :gallopers, bearing: 300 }, :inward) == top_gap
+  expect sample.next_gap(Spot { ring: :gondolas, bearing: 60 }, :outward) == right_gap
+  expect sample.next_gap(Spot { ring: :gallopers, bearing: 300 }, :outward) is none
 }

@@ -1,10 +1,17 @@
 // Draws the fairground from above, as large as its frame allows.
 import math { tau }
 import extra/tui { Color, Frame, Style }
-import ./fair { Bearing, Fair, Ring, Seat, full_turn }
+import ./fair { Bearing, Fair, Gap, Railing, Ring, Seat, Spot, full_turn }
+import ./round { Round }
 
 // The picture brings its own background, so that it looks the same on a light terminal.
 pub const night: Color = :numbered(16)
+
+pub const gold: Color = :numbered(226)
+pub const collector_style = Style { color: night, background: :numbered(231), bold: true }
+pub const gap_style = Style { color: :numbered(51), background: night, bold: true }
+pub const lit_gap_style = Style { color: night, background: :numbered(51), bold: true }
+const railing_color: Color = :numbered(245)
 
 // A deck is painted in two alternating stripes, and its arrows and name in `bright`.
 pub data Paint { bright: Color, stripes: [Color; 2] }
@@ -21,11 +28,18 @@ pub table paint_of(ring: Ring) -> Paint {
 // The arrow for clockwise travel in each eighth of the circle, starting at the top.
 const arrows = ["→", "↘", "↓", "↙", "←", "↖", "↑", "↗"]
 
+// A braille character is a grid of dots, 2 across and 4 down. These are their bits.
+const braille_dots: [[u32; 2]; 4] = [[1, 8], [2, 16], [4, 32], [64, 128]]
+const blank_braille: u32 = 0x2800
+
 // Positions on the ground are measured in decks: the middle of the innermost deck is at radius
-// 0.75, and each one after it is 1 farther out.
-const ground_radius = 6.0
+// 0.75, and each one after it is 1 farther out. The ground is a hair over 6, or the tips of
+// the circles would poke into the next row of dots.
+const ground_radius = 6.02
 
 fn radius_of(ring: Ring) -> F64 { F64(Int(ring)) + 0.75 }
+
+fn railing_radius(railing: Railing) -> F64 { radius_of(railing.inner) + 0.5 }
 
 // How the ground maps to a frame: the cell in the middle, and the size of a deck in cells.
 data Scale { middle: (F64, F64), columns_per_deck: F64, rows_per_deck: F64 }
@@ -69,19 +83,22 @@ fn Scale.ground_at(self, column: Int, row: Int) -> (F64, Bearing) {
 // The fairground at one beat, laid out for one frame.
 type Scene { fair: read Fair, beat: Size, scale: Scale }
 
-// The color of the ground in a cell. Each place on a deck is one stripe.
 fn Scene.ground_color(self, column: Int, row: Int) -> Color {
   (radius, bearing) = @scale.ground_at(column, row)
-  ring = Ring.all.first_where(each => (radius_of(each) - radius).abs() < 0.3) else return night
+  ring = Ring.all.first_where(each => (radius_of(each) - radius).abs() < 0.27) else return night
+  @stripe_at(ring, bearing)
+}
+
+// Each place on a deck is one stripe.
+fn Scene.stripe_at(self, ring: Ring, bearing: Bearing) -> Color {
   from_first = fair.clockwise_from(@fair.bearing_of(Seat { ring, place: 0 }, @beat), bearing)
   nearest_place = (from_first * ring.places + full_turn / 2) / full_turn
   paint_of(ring).stripes[nearest_place % 2]
 }
 
-// Draws one character on a deck, over its stripes.
-fn Scene.mark(self, edit frame: Frame, ring: Ring, bearing: Bearing, glyph: Str, color: Color) {
-  (column, row) = @scale.cell_at(radius_of(ring), bearing)
-  frame.put(column, row, glyph, Style { color, background: @ground_color(column, row) })
+fn Scene.put_on_deck(self, edit frame: Frame, spot: Spot, glyph: Str, style: Style) {
+  (column, row) = @scale.cell_at(radius_of(spot.ring), spot.bearing)
+  frame.put(column, row, glyph, style)
 }
 
 fn Scene.draw_decks(self, edit frame: Frame) {
@@ -90,18 +107,53 @@ fn Scene.draw_decks(self, edit frame: Frame) {
       frame.put(column, row, " ", Style { background: @ground_color(column, row) })
     }
   }
+}
 
+// The railings are drawn in braille dots, which are fine enough to make round circles.
+fn Scene.draw_railings(self, edit frame: Frame) {
+  var cells = Map<(Int, Int), u32>()
+  for railing in Railing.all {
+    for bearing in 0..full_turn {
+      if @fair.gaps.any(gap => gap.railing == railing and gap.spans(bearing)) { continue }
+      (x, y) = @scale.point_at(railing_radius(railing), bearing)
+      dot = braille_dots[whole(y * 4.0).floor_mod(4)][whole(x * 2.0).floor_mod(2)]
+      cells.get_or_insert((whole(x), whole(y)), blank_braille) |= dot
+    }
+  }
+
+  for (column, row), dots in cells {
+    glyph = Char.of(dots) else panic("every pattern of dots is a character")
+    style = Style { color: railing_color, background: @ground_color(column, row) }
+    frame.put(column, row, "{glyph}", style)
+  }
+}
+
+fn Scene.draw_gaps(self, edit frame: Frame, lit_gap: Gap?) {
+  for gap in @fair.gaps {
+    (column, row) = @scale.cell_at(railing_radius(gap.railing), gap.bearing())
+    (glyph, style) = if gap == lit_gap { ("◆", lit_gap_style) } else { ("◇", gap_style) }
+    frame.put(column, row, glyph, style)
+  }
+}
+
+fn Scene.draw_arrows(self, edit frame: Frame) {
   for ring in Ring.all {
     for place in 0..ring.places by 3 {
       bearing = @fair.bearing_of(Seat { ring, place }, @beat)
       eighth = (bearing * 8 + full_turn / 2) / full_turn
       arrow = arrows[(eighth + if @fair.velocity(ring) > 0 { 0 } else { 4 }) % 8]
-      @mark(edit frame, ring, bearing, arrow, paint_of(ring).bright)
+      style = Style { color: paint_of(ring).bright, background: @stripe_at(ring, bearing) }
+      @put_on_deck(edit frame, Spot { ring, bearing }, arrow, style)
     }
   }
 }
 
-pub fn draw(edit frame: Frame, grounds: Fair, beat: Size) {
-  scene = Scene { fair: grounds, beat, scale: Scale.of(frame) }
+// `lit_gap` is a gap to point out.
+pub fn draw(edit frame: Frame, shown: Round, lit_gap: Gap?) {
+  scene = Scene { fair: shown.fair, beat: shown.beat, scale: Scale.of(frame) }
   scene.draw_decks(edit frame)
+  scene.draw_railings(edit frame)
+  scene.draw_arrows(edit frame)
+  scene.draw_gaps(edit frame, lit_gap)
+  scene.put_on_deck(edit frame, shown.spot, "@", collector_style)
 }

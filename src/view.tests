@@ -1,9 +1,39 @@
 // A Session runs the view with no terminal.
+type Player { app: App, session: ui.Session }
+
+fn Player.new() -> Player {
+  var player = Player { app: App.new(), session: ui.Session.new((80, 24)) }
+  _ = player.screen()
+  player
+}
+
+fn Player.screen(edit self) -> Text {
+  @session.render((edit provider) => with ui.View = edit provider { show(edit @app) }).text()
+}
+
+fn Player.press(edit self, keys: Str) {
+  @session.send_keys(keys)
+  _ = @screen()
+}
+
+fn Player.wait(edit self, beats: Size) {
+  for _ in 0..beats {
+    @session.advance(fair.beat_length)
+    _ = @screen()
+  }
+}
 
 test "the rides turn as time passes" {
-  var app = App.new(), session = ui.Session.new((80, 24))
-  before = session.render((edit provider) => with ui.View = edit provider { show(edit app) })
-  session.advance(100ms)
-  after = session.render((edit provider) => with ui.View = edit provider { show(edit app) })
-  expect app.beat == 1 and before.text().contains("→") and after.text() != before.text()
+  var player = Player.new()
+  before = player.screen()
+  player.wait(1)
+  expect player.app.round.beat == 1 and before.contains("→") and player.screen() != before
+}
+
+test "a key lights the next gap, and the collector steps through it" {
+  var player = Player.new()
+  player.press(each("\x1b[A", "w", "i"))
+  expect player.screen().contains("◆")
+  player.wait(20)
+  expect player.app.round.spot.ring == :gondolas and not player.screen().contains("◆")
 }
