@@ -1,5 +1,6 @@
 // The state of the game. This module knows nothing about the screen.
-import ./fair { Fair, Gap, Railing, Spot }
+import ./fair { Fair, Gap, Railing, Ring, Seat, Spot }
+import ./level { Level }
 import ./round { Round }
 
 pub type App { pub round: Round }
@@ -11,5 +12,7 @@ pub fn App.new() -> App {
   })
 
   grounds = Fair { speeds: [10, 9, 8, 7, 6, 5], is_middle_clockwise: true, gaps }
-  App { round: Round.new(grounds, Spot { ring: :gallopers, bearing: 0 }) }
+  riders = Ring.all.map(ring => Seat { ring, place: 4 })
+  start = Spot { ring: :gallopers, bearing: 0 }
+  App { round: Round.new(Level { fair: grounds, start, riders, beats: 600 }) }
 }

@@ -11,6 +11,9 @@ pub type Bearing = Int where 0 <= it < full_turn
 // How far a carousel turns in a beat.
 pub type Speed = Int where 5 <= it <= 10
 
+// How far to each side the collector can reach for a fare.
+const reach = 10
+
 // The carousels, from the middle outward.
 pub table Ring | title: Str  | places: Int {
   teacups      | "Teacups"   | 6
@@ -152,4 +155,23 @@ pub fn Fair.next_gap(self, spot: Spot, way: Way) -> Gap? {
   }
 
   none
+}
+
+// Whether a rider is level with the collector, on the same ring or one next to it.
+pub fn Fair.is_alongside(self, spot: Spot, rider: Seat, beat: Size) -> Bool {
+  (Int(rider.ring) - Int(spot.ring)).abs() <= 1
+    and angle_between(spot.bearing, @bearing_of(rider, beat)) <= reach
+}
+
+// If a rider on the next ring goes by during a beat, they're alongside at its start or its end.
+pub proof fn nobody_slips_past(fair: Fair, spot: Spot, rider: Seat, beat: u32) {
+  require (Int(rider.ring) - Int(spot.ring)).abs() == 1
+  require (if fair.velocity(spot.ring) > 0 {
+    clockwise_from(spot.bearing, fair.bearing_of(rider, beat))
+  } else {
+    clockwise_from(fair.bearing_of(rider, beat), spot.bearing)
+  }) <= fair.speeds[Int(spot.ring)] + fair.speeds[Int(rider.ring)]
+
+  claim fair.is_alongside(spot, rider, beat)
+    or fair.is_alongside(fair.next_spot(spot, none), rider, Int(beat) + 1)
 }

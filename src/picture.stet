@@ -9,9 +9,13 @@ pub const night: Color = :numbered(16)
 
 pub const gold: Color = :numbered(226)
 pub const collector_style = Style { color: night, background: :numbered(231), bold: true }
+pub const rider_style = Style { color: night, background: gold, bold: true }
 pub const gap_style = Style { color: :numbered(51), background: night, bold: true }
 pub const lit_gap_style = Style { color: night, background: :numbered(51), bold: true }
 const railing_color: Color = :numbered(245)
+
+// How many beats a rider sparkles for after paying.
+const sparkle_beats = 6
 
 // A deck is painted in two alternating stripes, and its arrows and name in `bright`.
 pub data Paint { bright: Color, stripes: [Color; 2] }
@@ -148,12 +152,28 @@ fn Scene.draw_arrows(self, edit frame: Frame) {
   }
 }
 
+fn Scene.draw_riders(self, edit frame: Frame, riders: [Seat], paid_at: [Size?]) {
+  for index, rider in riders {
+    spot = Spot { ring: rider.ring, bearing: @fair.bearing_of(rider, @beat) }
+    background = @stripe_at(spot.ring, spot.bearing)
+    (glyph, style) = match paid_at[index] {
+      none => ("$", rider_style)
+      some(beat) if @beat - beat < sparkle_beats =>
+        ("*", Style { color: gold, background, bold: true })
+      some(_) => ("o", Style { color: paint_of(rider.ring).bright, background })
+    }
+
+    @put_on_deck(edit frame, spot, glyph, style)
+  }
+}
+
 // `lit_gap` is a gap to point out.
 pub fn draw(edit frame: Frame, shown: Round, lit_gap: Gap?) {
-  scene = Scene { fair: shown.fair, beat: shown.beat, scale: Scale.of(frame) }
+  scene = Scene { fair: shown.level.fair, beat: shown.beat, scale: Scale.of(frame) }
   scene.draw_decks(edit frame)
   scene.draw_railings(edit frame)
   scene.draw_arrows(edit frame)
   scene.draw_gaps(edit frame, lit_gap)
+  scene.draw_riders(edit frame, shown.level.riders, shown.paid_at)
   scene.put_on_deck(edit frame, shown.spot, "@", collector_style)
 }

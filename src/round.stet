@@ -1,31 +1,78 @@
-// One go at the fair, a beat at a time.
-import ./fair { Fair, Gap, Spot, Way }
+// One go at a level, a beat at a time.
+import ./fair { Gap, Spot, Way }
+import ./level { Level }
 
 // `lean` is the way that the player has asked to step. It's kept until a gap comes, so that a step
-// doesn't depend on hitting one beat.
+// doesn't depend on hitting one beat. `paid_at` has the beat at which each of the level's riders
+// paid, if they have.
 pub type Round {
-  pub readonly fair: Fair,
+  pub readonly level: Level,
   pub readonly beat: Size = 0,
   pub readonly spot: Spot,
   pub readonly lean: Way? = none,
+  pub readonly paid_at: List<Size?>,
+}
+  claim @paid_at.size == @level.riders.size
+  claim @beat <= @level.beats
+
+pub fn Round.new(take chosen: Level) -> Round {
+  claim result.level == chosen and result.spot == chosen.start and result.beat == 0
+  claim result.fares() == 0
+
+  paid_at: List<Size?> = List.filled(chosen.riders.size, none)
+  Round { spot: chosen.start, paid_at, level: chosen }
 }
 
-pub fn Round.new(take grounds: Fair, start: Spot) -> Round { Round { fair: grounds, spot: start } }
+// This counts riders and not payments, so that nobody can be counted twice.
+pub fn Round.fares(self) -> Size {
+  claim result <= @level.riders.size
+
+  @paid_at.count(beat => beat is not none)
+}
+
+pub fn Round.has_every_fare(self) -> Bool { @fares() == @level.riders.size }
+
+pub fn Round.is_over(self) -> Bool { @beat == @level.beats or @has_every_fare() }
 
 // Asks to step at the next gap, or with none, to stay on this ring. There's no stepping off the
 // fair, so leaning toward its edge or its middle is the same as staying.
 pub fn Round.lean_toward(edit self, way: Way?) {
-  @lean = if way is some(wanted) and @fair.next_gap(@spot, wanted) is not none { way } else { none }
+  claim identical(self, Round { ..old self, lean: @lean })
+
+  has_gap = way is some(wanted) and @level.fair.next_gap(@spot, wanted) is not none
+  @lean = if has_gap { way } else { none }
 }
 
 // The gap that the collector is going to step through.
-pub fn Round.awaited_gap(self) -> Gap? { @fair.next_gap(@spot, try @lean) }
+pub fn Round.awaited_gap(self) -> Gap? { @level.fair.next_gap(@spot, try @lean) }
 
+// Plays one beat, unless the round is over.
 pub fn Round.tick(edit self) {
-  claim @spot == @fair.next_spot(old @spot, old @lean)
+  claim @level == old @level
+  claim if old @beat == @level.beats { identical(self, old self) }
+  claim if not (old self).is_over() {
+    @beat == old @beat + 1 and @spot == @level.fair.next_spot(old @spot, old @lean)
+  }
 
-  next = @fair.next_spot(@spot, @lean)
+  // Nobody who has paid pays again, and the others pay exactly when they're alongside.
+  claim every index, rider in @level.riders {
+    before = (old @paid_at)[index]
+    if before is none and @beat > old @beat and @level.fair.is_alongside(@spot, rider, @beat) {
+      @paid_at[index] == @beat
+    } else {
+      @paid_at[index] == before
+    }
+  }
+
+  if @is_over() { return }
+  next = @level.fair.next_spot(@spot, @lean)
   if next.ring != @spot.ring { @lean = none }
   @spot = next
   @beat += 1
+
+  for index, rider in @level.riders {
+    if @paid_at[index] is none and @level.fair.is_alongside(@spot, rider, @beat) {
+      @paid_at[index] = @beat
+    }
+  }
 }
