@@ -1,5 +1,5 @@
 // The state of the game. This module knows nothing about the screen.
-import ./fair { Fair, Gap, Railing, Ring, Seat, Spot }
+import ./fair { Fair, Gap, Railing, Ring, Seat, Spot, Way }
 import ./level { Level }
 import ./round { Round }
 
@@ -12,7 +12,9 @@ pub fn App.new() -> App {
   })
 
   grounds = Fair { speeds: [10, 9, 8, 7, 6, 5], is_middle_clockwise: true, gaps }
-  riders = Ring.all.map(ring => Seat { ring, place: 4 })
+  candidates = Ring.all.map(ring => Seat { ring, place: 4 })
+  route: List<Way?> =
+    List.filled_by(600, beat => some(if beat < 400 { Way.inward } else { Way.outward }))
   start = Spot { ring: :gallopers, bearing: 0 }
-  App { round: Round.new(Level { fair: grounds, start, riders, beats: 600 }) }
+  App { round: Round.new(Level.new(grounds, start, route, candidates)) }
 }

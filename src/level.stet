@@ -1,4 +1,72 @@
-// A level: a fair, its riders, and how long the organ plays.
-import ./fair { Fair, Seat, Spot }
+// A level: a fair, a tune's worth of time, and riders who can all be reached in that time.
+import ./fair { Fair, Seat, Spot, Way }
 
-pub data Level { fair: Fair, start: Spot, riders: List<Seat>, beats: Size }
+// `route` has a lean for each beat of the tune. It's the evidence that the level can be won.
+pub type Level {
+  pub readonly fair: Fair,
+  pub readonly start: Spot,
+  pub readonly route: List<Way?>,
+  pub readonly riders: List<Seat>,
+}
+  // The collector can reach every rider from the start before the tune ends.
+  claim every rider in @riders { is_met(@fair, @start, @route, rider) }
+
+// Where the collector is after following a route for this many beats.
+pub spec fn spot_after(grounds: Fair, start: Spot, route: [Way?], beats: Int) -> Spot {
+  if beats <= 0 or beats > route.size { return start }
+  grounds.next_spot(spot_after(grounds, start, route, beats - 1), route[beats - 1])
+}
+
+pub spec fn is_met(grounds: Fair, start: Spot, route: [Way?], rider: Seat) -> Bool {
+  any index in 0..route.size {
+    grounds.is_alongside(spot_after(grounds, start, route, index + 1), rider, index + 1)
+  }
+}
+
+// Makes a level of those candidates whom the route passes, and leaves the others out.
+pub fn Level.new(
+  take grounds: Fair,
+  start: Spot,
+  take route: List<Way?>,
+  candidates: [Seat],
+) -> Level {
+  claim result.fair == grounds and result.start == start and result.route == route
+  claim every rider in result.riders { candidates.has(rider) }
+  claim every rider in candidates {
+    if is_met(grounds, start, route, rider) { result.riders.has(rider) }
+  }
+
+  trail = trail_of(grounds, start, route)
+  riders = candidates.filter(rider => passes(grounds, trail, rider))
+  Level { fair: grounds, start, route, riders }
+}
+
+// How long the tune is.
+pub fn Level.beats(self) -> Size { @route.size }
+
+// Where the collector is at the end of each beat.
+fn trail_of(grounds: Fair, start: Spot, route: [Way?]) -> List<Spot> {
+  claim result.size == route.size
+  claim every index, spot in result { spot == spot_after(grounds, start, route, index + 1) }
+
+  var trail = List<Spot>(), spot = start
+  for beat, lean in route {
+    invariant trail.size == beat and spot == spot_after(grounds, start, route, beat)
+    invariant every index, past in trail { past == spot_after(grounds, start, route, index + 1) }
+
+    spot = grounds.next_spot(spot, lean)
+    trail.push(spot)
+  }
+
+  trail
+}
+
+fn passes(grounds: Fair, trail: [Spot], rider: Seat) -> Bool {
+  claim result == any index, spot in trail { grounds.is_alongside(spot, rider, index + 1) }
+
+  for index, spot in trail {
+    if grounds.is_alongside(spot, rider, index + 1) { return true }
+  }
+
+  false
+}

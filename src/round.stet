@@ -1,5 +1,5 @@
 // One go at a level, a beat at a time.
-import ./fair { Gap, Spot, Way }
+import ./fair { Gap, Ring, Spot, Way }
 import ./level { Level }
 
 // `lean` is the way that the player has asked to step. It's kept until a gap comes, so that a step
@@ -13,7 +13,7 @@ pub type Round {
   pub readonly paid_at: List<Size?>,
 }
   claim @paid_at.size == @level.riders.size
-  claim @beat <= @level.beats
+  claim @beat <= @level.beats()
 
 pub fn Round.new(take chosen: Level) -> Round {
   claim result.level == chosen and result.spot == chosen.start and result.beat == 0
@@ -32,15 +32,15 @@ pub fn Round.fares(self) -> Size {
 
 pub fn Round.has_every_fare(self) -> Bool { @fares() == @level.riders.size }
 
-pub fn Round.is_over(self) -> Bool { @beat == @level.beats or @has_every_fare() }
+pub fn Round.is_over(self) -> Bool { @beat == @level.beats() or @has_every_fare() }
 
 // Asks to step at the next gap, or with none, to stay on this ring. There's no stepping off the
 // fair, so leaning toward its edge or its middle is the same as staying.
 pub fn Round.lean_toward(edit self, way: Way?) {
   claim identical(self, Round { ..old self, lean: @lean })
 
-  has_gap = way is some(wanted) and @level.fair.next_gap(@spot, wanted) is not none
-  @lean = if has_gap { way } else { none }
+  has_ring = way is some(wanted) and Ring.all.get(Int(@spot.ring) + wanted.rings) is not none
+  @lean = if has_ring { way } else { none }
 }
 
 // The gap that the collector is going to step through.
@@ -49,7 +49,7 @@ pub fn Round.awaited_gap(self) -> Gap? { @level.fair.next_gap(@spot, try @lean) 
 // Plays one beat, unless the round is over.
 pub fn Round.tick(edit self) {
   claim @level == old @level
-  claim if old @beat == @level.beats { identical(self, old self) }
+  claim if old @beat == @level.beats() { identical(self, old self) }
   claim if not (old self).is_over() {
     @beat == old @beat + 1 and @spot == @level.fair.next_spot(old @spot, old @lean)
   }
@@ -75,4 +75,32 @@ pub fn Round.tick(edit self) {
       @paid_at[index] = @beat
     }
   }
+}
+
+// Plays one beat as the level's own route does.
+pub fn Round.follow_route(edit self) {
+  if @is_over() { return }
+  @lean_toward(@level.route[@beat])
+  @tick()
+}
+
+// The level's promise holds in real play, and not only by the level's own reckoning.
+pub fn can_be_won(chosen: Level) -> Bool {
+  claim result
+
+  var round = Round.new(chosen)
+  while not round.is_over() {
+    invariant round.level == chosen
+    invariant round.spot == level.spot_after(chosen.fair, chosen.start, chosen.route, round.beat)
+    invariant every index, rider in chosen.riders {
+      every past in 0..round.beat {
+        spot = level.spot_after(chosen.fair, chosen.start, chosen.route, past + 1)
+        if chosen.fair.is_alongside(spot, rider, past + 1) { round.paid_at[index] is not none }
+      }
+    }
+
+    round.follow_route()
+  }
+
+  round.has_every_fare()
 }

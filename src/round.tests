@@ -1,21 +1,8 @@
-import ./fair { Fair, Seat }
+import ./fair { Seat }
+import ./samples { far_rider, near_rider, outer_gap }
 
-// The collector starts at the top of the gallopers, which turn counterclockwise by 5 a beat. So the
-// gap at 9 o'clock, which begins at bearing 1114, is beside them from beat 66.
-const outer_gap = Gap { railing: :fifth, hour: 9 }
-const inner_gap = Gap { railing: :fourth, hour: 12 }
-
-// This rider is too far in to be reached by accident, and so keeps a round going.
-const far_rider = Seat { ring: :teacups, place: 0 }
-
-fn new_round(take riders: List<Seat> = [far_rider], beats: Size = 300) -> Round {
-  grounds = Fair {
-    speeds: [10, 9, 8, 7, 6, 5],
-    is_middle_clockwise: true,
-    gaps: [outer_gap, inner_gap],
-  }
-
-  Round.new(Level { fair: grounds, start: Spot { ring: :gallopers, bearing: 0 }, riders, beats })
+fn new_round(riders: [Seat] = [far_rider], beats: Size = 300) -> Round {
+  Round.new(samples.level_of(riders, beats))
 }
 
 fn Round.ride(edit self, beats: Size) {
@@ -41,9 +28,6 @@ test "a lean is taken back by staying, or by leaning where there's no ring" {
   expect round.spot.ring == :gallopers and round.lean is none
 }
 
-// This rider starts 480 behind the top, and closes on the collector by 11 a beat.
-const near_rider = Seat { ring: :gondolas, place: 20 }
-
 test "a rider pays on coming alongside, and not on coming around again" {
   var round = new_round([near_rider, far_rider])
   round.ride(42)
@@ -59,22 +43,37 @@ test "a lap takes every fare on the next ring, and none from farther in or along
   for place in 0..30 { riders.push(Seat { ring: :gondolas, place }) }
   for place in 0..24 { riders.push(Seat { ring: :dragons, place }) }
 
-  var round = new_round(riders)
+  // The level's route waits a lap before it steps in, so that it passes all of them.
+  var round = Round.new(samples.level_of(riders, 600, step_beat: 66 + 288))
   round.ride(300)
+  expect round.level.riders == riders
   for index, rider in riders {
     expect (round.paid_at[index] is not none) == (rider.ring == :gondolas)
   }
 }
 
 test "the tune's last beat counts, and the next one doesn't" {
-  var in_time = new_round([near_rider], 43), too_late = new_round([near_rider], 42)
+  var in_time = new_round([near_rider], 43)
   in_time.ride(100)
-  too_late.ride(100)
-  expect in_time.fares() == 1 and too_late.fares() == 0 and too_late.is_over()
+  expect in_time.fares() == 1
+
+  // Stepping in at the gap's last beat, and not its first, brings this rider alongside later.
+  var early = new_round()
+  while not early.is_over() { early.follow_route() }
+  var late = new_round([far_rider], early.beat)
+  late.ride(78)
+  late.lean_toward(:inward)
+  late.ride(300)
+  expect late.spot.ring == :gondolas and late.beat == early.beat
+  expect late.level.riders == [far_rider] and late.fares() == 0
 }
 
 test "the last fare ends the round" {
   var round = new_round([near_rider])
   round.ride(100)
   expect round.is_over() and round.beat == 43
+}
+
+test "a level's own route wins it" {
+  expect can_be_won(samples.level_of([near_rider, far_rider], each(0, 43, 300)))
 }

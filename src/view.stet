@@ -28,10 +28,10 @@ pub fn show(edit app: App) {
 }
 
 fn scoreboard(shown: Round) {
-  beats_left = shown.level.beats - shown.beat
+  beats_left = shown.level.beats() - shown.beat
   ui.label("Fares  {shown.fares()} of {shown.level.riders.size}", style: heading)
   ui.label("Organ  {seconds(beats_left)}")
-  organ_roll(beats_left, shown.level.beats)
+  organ_roll(beats_left, shown.level.beats())
 }
 
 // A bar that shrinks as the tune plays, and turns red near its end.

@@ -40,8 +40,8 @@ test "a key lights the next gap, and the collector steps through it" {
 
 test "the scoreboard counts the fares and the time that's left" {
   var player = Player.new()
-  expect player.screen().contains("Fares  0 of 6") and player.screen().count("$") == 6
+  expect player.screen().contains("Fares  0 of 5") and player.screen().count("$") == 5
   player.wait(130)
-  expect player.screen().contains("Fares  1 of 6") and player.screen().count("$") == 5
+  expect player.screen().contains("Fares  1 of 5") and player.screen().count("$") == 4
   expect player.screen().contains("Organ  47.0 s")
 }

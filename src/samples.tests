@@ -1,0 +1,28 @@
+// A small fair for tests, whose timings can be worked out by hand.
+import ./fair { Fair, Gap, Seat, Spot, Way }
+import ./level { Level }
+
+// The collector starts at the top of the gallopers, which turn counterclockwise by 5 a beat. So the
+// gap at 9 o'clock, which begins at bearing 1114, is beside them from beat 66.
+pub const start = Spot { ring: :gallopers, bearing: 0 }
+pub const outer_gap = Gap { railing: :fifth, hour: 9 }
+pub const inner_gap = Gap { railing: :fourth, hour: 12 }
+
+pub const grounds = Fair {
+  speeds: [10, 9, 8, 7, 6, 5],
+  is_middle_clockwise: true,
+  gaps: [outer_gap, inner_gap],
+}
+
+// This rider starts 480 behind the top, and closes on the collector by 11 a beat.
+pub const near_rider = Seat { ring: :gondolas, place: 20 }
+
+// This one can't be reached without a step, and so keeps an idle round going.
+pub const far_rider = Seat { ring: :dragons, place: 0 }
+
+// A level whose route steps in at `step_beat`, and stays there.
+pub fn level_of(candidates: [Seat], beats: Size = 300, step_beat: Size = 66) -> Level {
+  route: List<Way?> =
+    List.filled_by(beats, beat => if beat == step_beat { some(Way.inward) } else { none })
+  Level.new(grounds, start, route, candidates)
+}
