@@ -51,6 +51,12 @@ pub table Way | rings: Int {
   outward     | 1
 }
 
+pub fn Way.opposite(self) -> Way {
+  if self is :inward { :outward } else { :inward }
+}
+
+pub fn Ring.neighbor(self, way: Way) -> Ring? { Ring.all.get(Int(self) + way.rings) }
+
 // How far it is from one bearing to another, going clockwise.
 pub fn clockwise_from(from: Bearing, to: Bearing) -> Bearing {
   if to >= from { to - from } else { to - from + full_turn }

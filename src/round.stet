@@ -1,5 +1,5 @@
 // One go at a level, a beat at a time.
-import ./fair { Gap, Ring, Spot, Way }
+import ./fair { Gap, Spot, Way }
 import ./level { Level }
 
 // `lean` is the way that the player has asked to step. It's kept until a gap comes, so that a step
@@ -39,7 +39,7 @@ pub fn Round.is_over(self) -> Bool { @beat == @level.beats() or @has_every_fare(
 pub fn Round.lean_toward(edit self, way: Way?) {
   claim identical(self, Round { ..old self, lean: @lean })
 
-  has_ring = way is some(wanted) and Ring.all.get(Int(@spot.ring) + wanted.rings) is not none
+  has_ring = way is some(wanted) and @spot.ring.neighbor(wanted) is not none
   @lean = if has_ring { way } else { none }
 }
 

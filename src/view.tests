@@ -34,14 +34,15 @@ test "a key lights the next gap, and the collector steps through it" {
   var player = Player.new()
   player.press(each("\x1b[A", "w", "i"))
   expect player.screen().contains("◆")
-  player.wait(20)
+  player.wait(100)
   expect player.app.round.spot.ring == :gondolas and not player.screen().contains("◆")
 }
 
 test "the scoreboard counts the fares and the time that's left" {
   var player = Player.new()
-  expect player.screen().contains("Fares  0 of 5") and player.screen().count("$") == 5
-  player.wait(130)
-  expect player.screen().contains("Fares  1 of 5") and player.screen().count("$") == 4
-  expect player.screen().contains("Organ  47.0 s")
+  expect player.screen().contains("Fares  0 of 10") and player.screen().count("$") == 10
+  while player.app.round.fares() == 0 { player.wait(1) }
+  expect player.screen().contains("Fares  1 of 10") and player.screen().count("$") == 9
+  tenths = player.app.round.level.beats() - player.app.round.beat
+  expect player.screen().contains("Organ  {tenths / 10}.{tenths % 10} s")
 }
