@@ -40,7 +40,7 @@ pub fn design(seed: u32, tune: Tune) -> Level {
     // Once a route has met everyone, only a quicker one is any use.
     beats = if best_fares == crowd.size { best.size } else { longest_route }
     route = random_route(edit rng, grounds, start, beats)
-    trial = rehearse(Level.new(grounds, start, route, crowd))
+    trial = rehearse(Level.new(copy grounds, start, route, crowd))
     if (trial.fares(), -trial.beat) > (best_fares, -best.size) {
       best = trial.level.route[..trial.beat]
       best_fares = trial.fares()

@@ -1,6 +1,7 @@
 // One go at a level, a beat at a time.
 import ./fair { Gap, Spot, Way }
 import ./level { Level }
+import ./waits { Waits }
 
 // `lean` is the way that the player has asked to step. It's kept until a gap comes, so that a step
 // doesn't depend on hitting one beat. `paid_at` has the beat at which each of the level's riders
@@ -11,6 +12,7 @@ pub type Round {
   pub readonly spot: Spot,
   pub readonly lean: Way? = none,
   pub readonly paid_at: List<Size?>,
+  pub readonly waits: Waits = Waits.new(),
 }
   claim @paid_at.size == @level.riders.size
   claim @beat <= @level.beats()
@@ -65,16 +67,25 @@ pub fn Round.tick(edit self) {
   }
 
   if @is_over() { return }
-  next = @level.fair.next_spot(@spot, @lean)
-  if next.ring != @spot.ring { @lean = none }
-  @spot = next
+  crossed = if @lean is some(way) { @level.fair.gap_beside(@spot, way) } else { none }
+  @spot = @level.fair.next_spot(@spot, @lean)
   @beat += 1
+  if crossed is some(gap) {
+    @waits.charge_to(gap)
+    @lean = none
+  } else {
+    @waits.ride()
+  }
 
   for index, rider in @level.riders {
     if @paid_at[index] is none and @level.fair.is_alongside(@spot, rider, @beat) {
       @paid_at[index] = @beat
+      @waits.take_fare()
     }
   }
+
+  // A wait that the end of the tune cuts short was lost too.
+  if @beat == @level.beats() and @awaited_gap() is some(gap) { @waits.charge_to(gap) }
 }
 
 // Plays one beat as the level's own route does.

@@ -1,5 +1,7 @@
 import ./fair { Seat }
+import ./designer { Tune }
 import ./samples { far_rider, near_rider, outer_gap }
+import ./waits { Delay }
 
 fn new_round(riders: [Seat] = [far_rider], beats: Size = 300) -> Round {
   Round.new(samples.level_of(riders, beats))
@@ -76,4 +78,57 @@ test "the last fare ends the round" {
 
 test "a level's own route wins it" {
   expect can_be_won(samples.level_of([near_rider, far_rider], each(0, 43, 300)))
+}
+
+test "a wait runs from the last fare to the step, however late the key is pressed" {
+  var round = new_round([near_rider, far_rider])
+  round.ride(each(0, 50, 66))
+  round.lean_toward(:inward)
+  round.ride(100)
+  expect round.waits.worst() == Delay { gap: outer_gap, beats: 66 - 43 }
+}
+
+test "a wait that the tune cuts short counts, if the collector meant to cross" {
+  var round = new_round()
+  is_leaning = each(true, false)
+  round.ride(100)
+  if is_leaning { round.lean_toward(:inward) }
+  round.ride(1000)
+  expect round.waits.worst() == if is_leaning { Delay { gap: outer_gap, beats: 300 } } else { none }
+}
+
+const busy_level = designer.design(5, Tune.waves)
+
+type Command { lean: Way?, beats: u8 }
+
+// The model reads the waits back from a record of where the collector was, and who paid when.
+test "any play loses the time that its record shows" (commands: List<Command>) {
+  var round = Round.new(busy_level), trail = [round.spot] + List<Spot>()
+  for command in commands {
+    round.lean_toward(command.lean)
+    for _ in 0..command.beats {
+      // The last beat has a rule of its own, which is tested above.
+      if round.is_over() or round.beat == busy_level.beats() - 1 { break }
+      round.tick()
+      trail.push(round.spot)
+    }
+  }
+
+  var lost = Map<Gap, Size>(), last_event = 0
+  for beat in 1..trail.size {
+    (from, to) = (trail[beat - 1], trail[beat])
+    if from.ring != to.ring {
+      railing = fair.Railing.all[min(Int(from.ring), Int(to.ring))]
+      gaps = busy_level.fair.gaps.filter(gap => gap.railing == railing)
+      nearest = gaps.min_by(gap => ((gap.hour * 120 - to.bearing + 2160) % 1440 - 720).abs())
+      waited = beat - 1 - last_event
+      if waited > 0 {
+        lost.get_or_insert(nearest else panic("no gap"), 0) += waited
+      }
+    }
+
+    if from.ring != to.ring or round.paid_at.has(beat) { last_event = beat }
+  }
+
+  expect round.waits.lost == lost and lost.values().sum() <= round.beat
 }
