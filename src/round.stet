@@ -1,5 +1,5 @@
 // One go at a level, a beat at a time.
-import ./fair { Gap, Spot, Way }
+import ./fair { Gap, Ring, Spot, Way }
 import ./level { Level }
 import ./waits { Waits }
 
@@ -30,6 +30,15 @@ pub fn Round.fares(self) -> Size {
   claim result <= @level.riders.size
 
   @paid_at.count(beat => beat is not none)
+}
+
+pub fn Round.unpaid_on(self, ring: Ring) -> Int {
+  var unpaid = 0
+  for index, rider in @level.riders {
+    if rider.ring == ring and @paid_at[index] is none { unpaid += 1 }
+  }
+
+  unpaid
 }
 
 pub fn Round.has_every_fare(self) -> Bool { @fares() == @level.riders.size }

@@ -23,8 +23,30 @@ fn Player.wait(edit self, beats: Size) {
   }
 }
 
-test "the rides turn as time passes" {
+// The sidebar's words, with its line breaks taken out.
+fn Player.words(edit self) -> Text {
+  var words = List<Text>()
+  for line in @screen().lines() {
+    var side = ""
+    for column, char in line.char_list() {
+      if column >= 50 { side.push_char(char) }
+    }
+
+    for word in side.words() { words.push(word) }
+  }
+
+  words.join(" ")
+}
+
+fn Player.wait_for_end(edit self) {
+  while not @app.round.is_over() { @app.tick() }
+}
+
+test "the rides wait for a key, and then turn as time passes" {
   var player = Player.new()
+  player.wait(5)
+  expect player.app.round.beat == 0 and player.screen().contains("start the organ")
+  player.press(" ")
   before = player.screen()
   player.wait(1)
   expect player.app.round.beat == 1 and before.contains("→") and player.screen() != before
@@ -40,9 +62,61 @@ test "a key lights the next gap, and the collector steps through it" {
 
 test "the scoreboard counts the fares and the time that's left" {
   var player = Player.new()
-  expect player.screen().contains("Fares  0 of 10") and player.screen().count("$") == 10
+
+  // The legend has one $ too.
+  expect player.screen().contains("Fares  0 of 10") and player.screen().count("$") == 10 + 1
+  player.press(" ")
   while player.app.round.fares() == 0 { player.wait(1) }
-  expect player.screen().contains("Fares  1 of 10") and player.screen().count("$") == 9
+  expect player.screen().contains("Fares  1 of 10") and player.screen().count("$") == 9 + 1
   tenths = player.app.round.level.beats() - player.app.round.beat
   expect player.screen().contains("Organ  {tenths / 10}.{tenths % 10} s")
+}
+
+test "p holds the tune, and r starts the same level again" {
+  var player = Player.new()
+  first_screen = player.screen()
+  player.press("i")
+  player.wait(3)
+  player.press("p")
+  player.wait(3)
+  expect player.app.round.beat == 3 and player.screen().contains("Paused")
+  player.press("p")
+  player.wait(1)
+  expect player.app.round.beat == 4
+  player.press("r")
+  expect player.screen() == first_screen
+}
+
+test "a window that's too small pauses the game, and can still be quit" {
+  var player = Player.new()
+  player.press(" ")
+  player.session.resize(each((75, 24), (80, 21), (1, 1)))
+  _ = player.screen()
+  player.wait(3)
+  expect player.app.round.beat == 0 and player.app.is_paused
+  player.press("q")
+  expect player.session.has_quit()
+}
+
+test "the report gives the fares, and names and marks the costliest crossing" {
+  var player = Player.new()
+  player.press("i")
+  player.wait_for_end()
+  worst = player.app.round.waits.worst() else panic("there was a wait")
+  expect player.words()
+    .contains("The tune is over. You collected {player.app.round.fares()} fares.")
+  expect player.words().contains(
+    "{worst.beats / 10}.{worst.beats % 10} s at the {worst.gap.hour} o'clock gap"
+      + " between the Gondolas and the Gallopers"
+  )
+
+  // One mark is in the picture, and one in the words.
+  expect player.screen().count("◆") == 2
+}
+
+test "a collector who never crosses has no crossing to blame" {
+  var player = Player.new()
+  player.press(" ")
+  player.wait_for_end()
+  expect player.words().contains("No time was lost") and not player.screen().contains("◆")
 }

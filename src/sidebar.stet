@@ -1,0 +1,96 @@
+// The words beside the picture: the score, the rides, the report and the keys.
+import extra/term_ui as ui
+import extra/tui { Color, Run, Style }
+import ./app { App }
+import ./fair { Ring }
+import ./picture
+import ./round { Round }
+
+pub const width = 28
+
+// The organ's bar turns red for this many beats at the end.
+const closing_beats = 50
+
+const heading = Style { color: picture.gold, bold: true }
+const muted = Style { color: :numbered(245) }
+
+pub fn show(state: App) {
+  ui.label("CAROUSEL TICKET COLLECTOR", style: heading)
+  ui.label("")
+  scoreboard(state.round)
+  ui.label("")
+  if state.round.is_over() {
+    report(state.round)
+    ui.spacer()
+    keys("r try again   q quit")
+  } else {
+    rides(state.round)
+    ui.label("")
+    ui.text(advice(state))
+    ui.spacer()
+    legend()
+    keys("↑ in   ↓ out   Space stay")
+    keys("p pause   r restart   q quit")
+  }
+}
+
+fn keys(line: Str) { ui.label(line, style: muted) }
+
+fn seconds(beats: Int) -> Text { "{(fair.beat_length * beats).float_seconds().to_fixed(1)} s" }
+
+fn scoreboard(shown: Round) {
+  beats_left = shown.level.beats() - shown.beat
+  ui.label("Fares  {shown.fares()} of {shown.level.riders.size}", style: heading)
+  ui.label("Organ  {seconds(beats_left)}")
+
+  lit = (beats_left * width).ceil_div(shown.level.beats())
+  color: Color = if beats_left <= closing_beats { :numbered(203) } else { :numbered(120) }
+  ui.label("♪".repeat(lit) + "·".repeat(width - lit), style: Style { color })
+}
+
+// The middle ring is at the top, so that the up arrow moves the collector up this list.
+fn rides(shown: Round) {
+  for ring in Ring.all {
+    you = if ring == shown.spot.ring { "@" } else { " " }
+    turn = if shown.level.fair.velocity(ring) > 0 { "↻" } else { "↺" }
+    unpaid = shown.unpaid_on(ring)
+    owed = if unpaid > 0 { "{unpaid} to pay" } else { "" }
+    style = Style { color: picture.paint_of(ring).bright, bold: ring == shown.spot.ring }
+    ui.label("{you} {ring.title.pad_end(10)} {turn}  {owed}", style: style)
+  }
+}
+
+fn legend() {
+  ui.styled_text([
+    Run { text: "@", style: picture.collector_style },
+    Run { text: " you   ", style: muted },
+    Run { text: "$", style: picture.rider_style },
+    Run { text: " fare   ", style: muted },
+    Run { text: "◇", style: picture.gap_style },
+    Run { text: " gap", style: muted },
+  ])
+}
+
+fn advice(state: App) -> Text {
+  if state.is_paused and state.round.beat == 0 {
+    return "Riders on the next ring pay as they pass you. Press ↑ or Space to start the organ."
+  }
+
+  if state.is_paused { return "Paused." }
+  match (state.round.lean, state.round.awaited_gap()) {
+    (some(way), some(gap)) => "Stepping {way.name} at the {gap.hour} o'clock gap."
+    else => "Riding the {state.round.spot.ring.title}."
+  }
+}
+
+fn report(shown: Round) {
+  ui.label(if shown.has_every_fare() { "Every fare!" } else { "The tune is over." }, style: heading)
+  ui.text("You collected {shown.fares().with_noun("fare", "fares")}.")
+  ui.label("")
+  worst = shown.waits.worst() else return ui.text("No time was lost waiting at a crossing.")
+  ui.label("Most time lost waiting", style: heading)
+  ui.label("{seconds(worst.beats)} at the {worst.gap.hour} o'clock gap")
+  ui.text(
+    "between the {worst.gap.railing.inner.title} and the {worst.gap.railing.outer.title}, marked ◆."
+  )
+}
