@@ -1,4 +1,4 @@
-// carousel
+// carousel [--fair NUMBER] [--tune NUMBER]
 //
 // Runs the game on the terminal until the player quits.
 import cli
@@ -7,10 +7,21 @@ import screen_io { ScreenIo }
 import terminal
 import extra/term_ui as ui
 import ./app { App }
+import ./designer { Tune }
 import ./view
 
 // Collect fares on six nested carousels before the band organ stops.
-data Options is cli.Cli {}
+data Options {
+  fair: u32?,            // the fair to visit, which decides every level (default: a random one)
+  tune: TuneNumber = 1,  // the tune to start at, from 1 (easy) to 6 (hard)
+}
+
+Options is cli.Cli { fair as "--fair NUMBER", tune as "--tune NUMBER" }
+
+type TuneNumber = Int where 1 <= it <= 6
+
+// A random fair's number is short, so that it's easy to pass on.
+const random_fairs = 10_000
 
 // How long the program has to finish after a signal such as SIGTERM.
 const time_to_stop = 5s
@@ -29,8 +40,9 @@ fn run_on_screen(edit app: App) -> ui.Ending {
 }
 
 fn main() -> u8 {
-  _ = cli.read<Options>("carousel") catch e { return cli.report(e) }
-  var app = App.new()
+  options = cli.read<Options>("carousel") catch e { return cli.report(e) }
+  seed = options.fair else u32(Random.below(random_fairs))
+  var app = App.new(seed, Tune.all[options.tune - 1])
   ending = run_on_screen(edit app) catch e {
     return io.report(1, "carousel: can't use the terminal: {e}")
   }

@@ -10,12 +10,26 @@ with Env = FakeEnv.new(),
   Stdout, Console = FakeStdout.new(),
   Terminal = FakeTerminal.new()
 
+fn env_with(take arguments: List<Text>) -> FakeEnv { FakeEnv { vars: Map(), arguments } }
+
 test "q quits, and the terminal is put back" {
   // If the q were lost, the program would rightly keep running.
   run_as_written()
   Stdin.after(2s, "q")
   expect main() == 0 and Terminal.mode is :normal
   expect Stdout.out.contains("→")
+}
+
+test "the options choose the fair and the tune"
+    with Env = env_with(["--fair", "42", "--tune", "6"]) {
+  run_as_written()
+  Stdin.after(1s, "q")
+  expect main() == 0 and Stdout.out.contains("Galop") and Stdout.out.contains("42,")
+}
+
+test "a tune that the organ doesn't have is refused"
+    with Env = env_with(["--tune", each("0", "7")]) {
+  expect main() == 2
 }
 
 test "Ctrl-C isn't a success" {

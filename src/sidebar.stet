@@ -2,6 +2,7 @@
 import extra/term_ui as ui
 import extra/tui { Color, Run, Style }
 import ./app { App }
+import ./designer { Tune }
 import ./fair { Ring }
 import ./picture
 import ./round { Round }
@@ -16,12 +17,15 @@ const muted = Style { color: :numbered(245) }
 
 pub fn show(state: App) {
   ui.label("CAROUSEL TICKET COLLECTOR", style: heading)
+  ui.label("Fair {state.seed}, tune {Int(state.tune) + 1} of {Tune.all.size}", style: muted)
+  ui.label(state.tune.title, style: Style { italic: true })
   ui.label("")
   scoreboard(state.round)
   ui.label("")
   if state.round.is_over() {
     report(state.round)
     ui.spacer()
+    keys("n next tune")
     keys("r try again   q quit")
   } else {
     rides(state.round)

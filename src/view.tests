@@ -2,7 +2,7 @@
 type Player { app: App, session: ui.Session }
 
 fn Player.new() -> Player {
-  var player = Player { app: App.new(), session: ui.Session.new((80, 24)) }
+  var player = Player { app: App.new(1, :daisy_bell), session: ui.Session.new((80, 24)) }
   _ = player.screen()
   player
 }
@@ -119,4 +119,29 @@ test "a collector who never crosses has no crossing to blame" {
   player.press(" ")
   player.wait_for_end()
   expect player.words().contains("No time was lost") and not player.screen().contains("◆")
+}
+
+test "n goes on to the next tune once this one is over, and after the last to the next fair" {
+  var player = Player.new()
+  player.press("n")
+  expect player.words().contains("Fair 1, tune 1 of 6 Daisy Bell")
+  for number in 1..=6 {
+    expect player.words().contains("Fair 1, tune {number} of 6") and player.app.is_paused
+    player.press(" ")
+    player.wait_for_end()
+    _ = player.screen()
+    player.press("n")
+  }
+
+  expect player.words().contains("Fair 2, tune 1 of 6")
+}
+
+test "nothing in the sidebar is cut off in the smallest window" {
+  var player = Player.new()
+  player.app = App.new(u32.max_value(), :gladiators)
+  player.session.resize((min_columns, min_rows))
+  expect not player.screen().contains("…") and player.screen().contains("q quit")
+  player.press("i")
+  player.wait_for_end()
+  expect not player.screen().contains("…") and player.screen().contains("q quit")
 }
