@@ -4,12 +4,14 @@ import ./designer { Tune }
 import ./fair { Way }
 import ./round { Round }
 
-// A round begins paused, so that the player can look the fair over.
+// A round begins paused, so that the player can look the fair over. `demonstration` is the
+// level's own route being played, which leaves the player's round and its report as they were.
 pub type App {
   pub readonly seed: u32,
   pub readonly tune: Tune,
   pub readonly round: Round,
   pub readonly is_paused: Bool = true,
+  pub readonly demonstration: Round? = none,
 }
 
 pub fn App.new(seed: u32, tune: Tune) -> App {
@@ -17,7 +19,25 @@ pub fn App.new(seed: u32, tune: Tune) -> App {
 }
 
 pub fn App.tick(edit self) {
-  if not @is_paused { @round.tick() }
+  if edit @demonstration is some(shown) {
+    shown.follow_route()
+  } else if not @is_paused {
+    @round.tick()
+  }
+}
+
+// The round that's on the screen.
+pub fn App.shown(self) -> read Round {
+  if @demonstration is some(shown) { shown } else { @round }
+}
+
+// The route is only given away once the player has had their go.
+pub fn App.toggle_demonstration(edit self) {
+  @demonstration = if @round.is_over() and @demonstration is none {
+    Round.new(@round.level)
+  } else {
+    none
+  }
 }
 
 // Steering also starts the organ.
@@ -31,6 +51,7 @@ pub fn App.set_paused(edit self, is_paused: Bool) { @is_paused = is_paused }
 pub fn App.retry(edit self) {
   @round = Round.new(@round.level)
   @is_paused = true
+  @demonstration = none
 }
 
 // After the last tune, the program begins again at the next fair.

@@ -20,11 +20,19 @@ pub fn show(state: App) {
   ui.label("Fair {state.seed}, tune {Int(state.tune) + 1} of {Tune.all.size}", style: muted)
   ui.label(state.tune.title, style: Style { italic: true })
   ui.label("")
-  scoreboard(state.round)
+  scoreboard(state.shown())
   ui.label("")
-  if state.round.is_over() {
+  if state.demonstration is some(shown) {
+    rides(shown)
+    ui.label("")
+    ui.text(commentary(shown))
+    ui.spacer()
+    keys("v back to your report")
+    keys("r try again   q quit")
+  } else if state.round.is_over() {
     report(state.round)
     ui.spacer()
+    keys("v watch the old hand do it")
     keys("n next tune")
     keys("r try again   q quit")
   } else {
@@ -85,6 +93,11 @@ fn advice(state: App) -> Text {
     (some(way), some(gap)) => "Stepping {way.name} at the {gap.hour} o'clock gap."
     else => "Riding the {state.round.spot.ring.title}."
   }
+}
+
+fn commentary(shown: Round) -> Text {
+  if not shown.is_over() { return "Watch the old hand." }
+  "The old hand took every fare, with {seconds(shown.level.beats() - shown.beat)} to spare."
 }
 
 fn report(shown: Round) {

@@ -4,7 +4,6 @@ import extra/tui { Key, Style }
 import ./app { App }
 import ./fair { Gap }
 import ./picture
-import ./round { Round }
 import ./sidebar
 
 // On a smaller screen, the rings would run into each other.
@@ -38,6 +37,7 @@ fn handle_keys(edit app: App) {
   if ui.is_pressed(:char(' ')) { app.steer(none) }
   if ui.is_pressed(:char('p')) { app.set_paused(not app.is_paused) }
   if ui.is_pressed(:char('r')) { app.retry() }
+  if ui.is_pressed(:char('v')) { app.toggle_demonstration() }
   if app.round.is_over() and is_any_pressed([:char('n'), :enter]) { app.next_tune() }
 }
 
@@ -45,12 +45,13 @@ fn is_any_pressed(keys: [Key]) -> Bool { keys.any(key => ui.is_pressed(key)) }
 
 fn draw(app: App) {
   ui.row(height: :fill, gap: 1, style: plain, () => {
-    ui.canvas((edit frame) => picture.draw(edit frame, app.round, lit_gap(app.round)))
+    ui.canvas((edit frame) => picture.draw(edit frame, app.shown(), lit_gap(app)))
     ui.column(width: :fixed(sidebar.width + 2), padding: (1, 0), () => sidebar.show(app))
   })
 }
 
-// During play it's the gap that the collector is waiting for, and afterward the costliest one.
-fn lit_gap(shown: Round) -> Gap? {
-  if shown.is_over() { shown.waits.worst()?.gap } else { shown.awaited_gap() }
+// It's the costliest gap in the report, and otherwise the one that the collector is waiting for.
+fn lit_gap(app: App) -> Gap? {
+  is_reporting = app.round.is_over() and app.demonstration is none
+  if is_reporting { app.round.waits.worst()?.gap } else { app.shown().awaited_gap() }
 }

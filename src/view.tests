@@ -145,3 +145,17 @@ test "nothing in the sidebar is cut off in the smallest window" {
   player.wait_for_end()
   expect not player.screen().contains("…") and player.screen().contains("q quit")
 }
+
+test "v shows the level being won, but only afterward, and leaves the report alone" {
+  var player = Player.new()
+  player.press("vi")
+  expect player.app.demonstration is none
+  player.wait_for_end()
+  report = player.screen()
+  player.press("v")
+  expect player.words().contains("Fares 0 of 10")
+  while not player.app.shown().is_over() { player.app.tick() }
+  expect player.words().contains("Fares 10 of 10") and player.words().contains("30.0 s to spare")
+  player.press("v")
+  expect player.screen() == report
+}
