@@ -16,3 +16,18 @@ SPEC.md is silent on these, so each is a decision that the owner may want to cha
 5. Nobody pays twice.
 6. When the tune ends, so does the collecting.
 7. The report shows the fares that I took, and the crossing where I lost the most time.
+
+## Other rules
+- A beat is a tenth of a second. A step takes one beat, in which no ride carries you.
+- Places are for riders. The collector can stand anywhere on a ring, and a rider never blocks a step.
+- The collector starts at the top of the outermost ring, with nobody alongside.
+- A round starts paused. Any steering key starts it, or ends a pause.
+- A key is good for one step, and a later key replaces it. Leaning past the innermost or outermost ring is the same as staying.
+- A ring's size is the same at every fair. Its speed, its direction and the gaps change with each level.
+- A tune lasts as long as the quickest route that the designer found, plus from 30 seconds for the first tune down to 1 for the last. The player may find a quicker one.
+- The last fare ends a round early.
+- If the tune ends while you're leaning, that wait is charged to the gap that you were heading for. If you weren't, it's charged to none.
+- If two crossings cost the same, the report names the one that you waited for first.
+- You can go on to the next tune whether or not you took every fare. After the sixth comes the first tune of the next fair.
+- A window that's too small pauses the round.
+- Nothing is saved, and the organ makes no sound.

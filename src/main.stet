@@ -13,7 +13,7 @@ import ./view
 // Collect fares on six nested carousels before the band organ stops.
 data Options {
   fair: u32?,            // the fair to visit, which decides every level (default: a random one)
-  tune: TuneNumber = 1,  // the tune to start at, from 1 (easy) to 6 (hard)
+  tune: TuneNumber = 1,  // the tune to start at; later ones are harder
 }
 
 Options is cli.Cli { fair as "--fair NUMBER", tune as "--tune NUMBER" }

@@ -27,7 +27,7 @@ pub fn Round.new(take chosen: Level) -> Round {
 
 // This counts riders and not payments, so that nobody can be counted twice.
 pub fn Round.fares(self) -> Size {
-  claim result <= @level.riders.size
+  claim result == @level.riders.size - @paid_at.count(beat => beat is none)
 
   @paid_at.count(beat => beat is not none)
 }
@@ -41,9 +41,18 @@ pub fn Round.unpaid_on(self, ring: Ring) -> Int {
   unpaid
 }
 
-pub fn Round.has_every_fare(self) -> Bool { @fares() == @level.riders.size }
+pub fn Round.has_every_fare(self) -> Bool {
+  claim result == every beat in @paid_at { beat is not none }
 
-pub fn Round.is_over(self) -> Bool { @beat == @level.beats() or @has_every_fare() }
+  @fares() == @level.riders.size
+}
+
+pub fn Round.is_over(self) -> Bool {
+  // Nobody is stopped while there's music left and a fare to take.
+  claim result == not (@beat < @level.route.size and @paid_at.has(none))
+
+  @beat == @level.beats() or @has_every_fare()
+}
 
 // Asks to step at the next gap, or with none, to stay on this ring. There's no stepping off the
 // fair, so leaning toward its edge or its middle is the same as staying.
@@ -60,7 +69,7 @@ pub fn Round.awaited_gap(self) -> Gap? { @level.fair.next_gap(@spot, try @lean) 
 // Plays one beat, unless the round is over.
 pub fn Round.tick(edit self) {
   claim @level == old @level
-  claim if old @beat == @level.beats() { identical(self, old self) }
+  claim if (old self).is_over() { identical(self, old self) }
   claim if not (old self).is_over() {
     @beat == old @beat + 1 and @spot == @level.fair.next_spot(old @spot, old @lean)
   }

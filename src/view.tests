@@ -159,3 +159,32 @@ test "v shows the level being won, but only afterward, and leaves the report alo
   player.press("v")
   expect player.screen() == report
 }
+
+table Keystroke | bytes: Str {
+  inward        | "i"
+  outward       | "o"
+  stay          | " "
+  pause         | "p"
+  retry         | "r"
+  watch         | "v"
+}
+
+type Extent = Int where 0 <= it <= 100
+type Happening = press(Keystroke) | ride(u8) | resize(Extent, Extent)
+
+const first_app = App.new(1, :galop)
+
+test "whatever happens, the scoreboard is true" (happenings: List<Happening>) {
+  var player = Player { app: first_app, session: ui.Session.new((80, 24)) }
+  for happening in happenings.first_items(20) {
+    match happening {
+      :press(key) => player.session.send_keys(key.bytes)
+      :ride(beats) => for _ in 0..beats { player.app.tick() }
+      :resize(columns, rows) => player.session.resize((columns + 40, rows))
+    }
+
+    screen = player.screen()
+    paid = player.app.shown().paid_at.count(beat => beat is not none)
+    expect screen.contains("Fares  {paid} of 32") or not screen.contains("CAROUSEL")
+  }
+}
