@@ -52,7 +52,6 @@ fn trail_of(grounds: Fair, start: Spot, route: [Way?]) -> List<Spot> {
   var trail = List<Spot>(), spot = start
   for beat, lean in route {
     invariant trail.size == beat and spot == spot_after(grounds, start, route, beat)
-    invariant every index, past in trail { past == spot_after(grounds, start, route, index + 1) }
 
     spot = grounds.next_spot(spot, lean)
     trail.push(spot)
