@@ -12,7 +12,9 @@ import time
 
 keyboard, terminal = pty.openpty()
 fcntl.ioctl(terminal, termios.TIOCSWINSZ, struct.pack("4H", 24, 80, 0, 0))
-command = [os.environ["PROGRAM"], "--fair", "1", "--tune", "6"]
+
+# This fair has no gap at the start, so the first step has a wait to report.
+command = [os.environ["PROGRAM"], "--fair", "3", "--tune", "6"]
 program = subprocess.Popen(command, stdin=terminal, stdout=terminal)
 
 
@@ -27,10 +29,11 @@ def wait_for(pattern):
     """Only changes are sent to a terminal, so this asks for the whole screen with Ctrl-L."""
     for _ in range(200):
         output = drain(0.5).decode(errors="replace")
-        if re.search(pattern, re.sub(r"\x1b\[[0-9;?]*[A-Za-z]| ", "", output), re.DOTALL):
+        text = re.sub(r"\x1b\[[0-9;?]*[A-Za-z]| ", "", output)
+        if re.search(pattern, text, re.DOTALL):
             return
         os.write(keyboard, b"\x0c")
-    raise AssertionError(f"it never showed {pattern}, but {output}")
+    raise AssertionError(f"it never showed {pattern}, but {text}")
 
 
 try:
