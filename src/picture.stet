@@ -8,10 +8,19 @@ import ./round { Round }
 pub const night: Color = :numbered(16)
 
 pub const gold: Color = :numbered(226)
-pub const collector_style = Style { color: night, background: :numbered(231), bold: true }
-pub const rider_style = Style { color: night, background: gold, bold: true }
-pub const gap_style = Style { color: :numbered(51), background: night, bold: true }
-pub const lit_gap_style = Style { color: night, background: :numbered(51), bold: true }
+
+// These are reversed, and not just colored, so that they still stand out with no colors.
+pub const collector_style = Style {
+  color: :numbered(231),
+  background: night,
+  bold: true,
+  reverse: true,
+}
+
+pub const rider_style = Style { ..collector_style, color: gold }
+const lit_gap_style = Style { ..collector_style, color: :numbered(51) }
+
+pub const gap_style = Style { ..lit_gap_style, reverse: false }
 const railing_color: Color = :numbered(245)
 
 // How many beats a rider sparkles for after paying.
