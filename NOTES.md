@@ -25,6 +25,7 @@ SPEC.md is silent on these, so each is a decision that the owner may want to cha
 - A key is good for one step, and a later key replaces it. Leaning past the innermost or outermost ring is the same as staying.
 - A ring's size is the same at every fair. Its speed, its direction and the gaps change with each level.
 - A tune lasts as long as the quickest route that the designer found, plus from 30 seconds for the first tune down to 1 for the last. The player may find a quicker one.
+- The designer looks for a route of up to a minute that meets the whole crowd. If it finds none, it tries two minutes, and then four. Only then does it leave a rider out.
 - The last fare ends a round early.
 - If the tune ends while you're leaning, that wait is charged to the gap that you were heading for. If you weren't, it's charged to none.
 - If two crossings cost the same, the report names the one that you waited for first.

@@ -18,7 +18,10 @@ pub table Tune | title: Str                | crowd: Size | gaps_per_railing: Siz
 
 // The more routes are tried, the quicker the best one is, and the harder it is to match.
 const routes_to_try = 600
-const longest_route = 600
+
+// How many beats a route may last. A few fairs can't be toured in a minute, so a longer limit is
+// tried if no route met the whole crowd.
+const route_limits = [600, 1200, 2400]
 
 // A route rides for this many beats after a step before it leans again. The least is enough for a
 // person to press a key.
@@ -36,15 +39,19 @@ pub fn design(seed: u32, tune: Tune) -> Level {
   crowd = random_crowd(edit rng, grounds, start, tune.crowd)
 
   var best = List<Way?>(), best_fares = 0
-  for _ in 0..routes_to_try {
-    // Once a route has met everyone, only a quicker one is any use.
-    beats = if best_fares == crowd.size { best.size } else { longest_route }
-    route = random_route(edit rng, grounds, start, beats)
-    trial = rehearse(Level.new(copy grounds, start, route, crowd))
-    if (trial.fares(), -trial.beat) > (best_fares, -best.size) {
-      best = trial.level.route[..trial.beat]
-      best_fares = trial.fares()
+  for longest_route in route_limits {
+    for _ in 0..routes_to_try {
+      // Once a route has met everyone, only a quicker one is any use.
+      beats = if best_fares == crowd.size { best.size } else { longest_route }
+      route = random_route(edit rng, grounds, start, beats)
+      trial = rehearse(Level.new(copy grounds, start, route, crowd))
+      if (trial.fares(), -trial.beat) > (best_fares, -best.size) {
+        best = trial.level.route[..trial.beat]
+        best_fares = trial.fares()
+      }
     }
+
+    if best_fares == crowd.size { break }
   }
 
   best.grow_by(tune.spare_beats, none)

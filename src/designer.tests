@@ -30,16 +30,46 @@ fn play_by_hand(chosen: Level) -> Round {
   played
 }
 
-test "a level seats its whole crowd, and a person can win it but not by standing still" {
-  tune = each(Tune.all)
-  chosen = design(each(0, 1, 2, 3, u32.max_value()), tune)
-  expect chosen.riders.size == tune.crowd
-  expect chosen.beats() == rehearse(chosen).beat + tune.spare_beats
+// What the README and the notes promise of a tune: its crowd, and its seconds to spare.
+table promise_of(tune: Tune) -> (Size, Size) {
+  :daisy_bell => (10, 30)
+  :seaside    => (14, 15)
+  :waves      => (18, 8)
+  :skaters    => (22, 4)
+  :gladiators => (26, 2)
+  :galop      => (32, 1)
+}
+
+fn expect_good_level(seed: u32, tune: Tune) {
+  chosen = design(seed, tune)
+  (crowd, spare_seconds) = promise_of(tune)
+  expect chosen.riders.size == crowd
+  expect chosen.beats() == rehearse(chosen).beat + 10 * spare_seconds
   expect Set.of(chosen.riders).size == chosen.riders.size
+  expect Ring.all.all(ring => chosen.riders.any(rider => rider.ring == ring))
+  expect chosen.start == Spot { ring: :gallopers, bearing: 0 }
   expect not chosen.riders.any(rider => chosen.fair.is_alongside(chosen.start, rider, 0))
   expect play_by_hand(chosen).has_every_fare()
 
   var idle = Round.new(chosen)
   while not idle.is_over() { idle.tick() }
   expect not idle.has_every_fare()
+}
+
+test "a level seats its whole crowd, and a person can win it but not by standing still" {
+  expect_good_level(each(0, 1, 2, 3, u32.max_value()), each(Tune.all))
+}
+
+test "so does a level at a fair where none of the one-minute routes meets everyone" {
+  expect_good_level(each(769, 4923, 146_420_119, 1_701_520_792), :gladiators)
+}
+
+test "so does a level at any fair" (seed: u32, tune: Tune) {
+  set_time_limit(120s)
+  expect_good_level(seed, tune)
+}
+
+// Players pass these numbers on, so a change that gives other levels should be a deliberate one.
+test "fair 42 has the levels that it has always had" {
+  expect Tune.all.map(tune => design(42, tune).beats()) == [651, 429, 496, 396, 469, 364]
 }
