@@ -11,6 +11,9 @@ pub type Level {
   // The collector can reach every rider from the start before the tune ends.
   claim every rider in @riders { is_met(@fair, @start, @route, rider) }
 
+  // No place is listed twice, so nobody can count as two fares.
+  claim every rider in @riders { @riders.count_of(rider) == 1 }
+
 // Where the collector is after following a route for this many beats.
 pub spec fn spot_after(grounds: Fair, start: Spot, route: [Way?], beats: Int) -> Spot {
   if beats <= 0 or beats > route.size { return start }
@@ -23,7 +26,7 @@ pub spec fn is_met(grounds: Fair, start: Spot, route: [Way?], rider: Seat) -> Bo
   }
 }
 
-// Makes a level of those candidates whom the route passes, and leaves the others out.
+// Makes a level of those candidates whom the route passes, once each, and leaves the others out.
 pub fn Level.new(
   take grounds: Fair,
   start: Spot,
@@ -37,7 +40,11 @@ pub fn Level.new(
   }
 
   trail = trail_of(grounds, start, route)
-  riders = candidates.filter(rider => passes(grounds, trail, rider))
+  var riders = List<Seat>()
+  for rider in candidates {
+    if not riders.has(rider) and passes(grounds, trail, rider) { riders.push(rider) }
+  }
+
   Level { fair: grounds, start, route, riders }
 }
 

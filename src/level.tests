@@ -10,3 +10,7 @@ test "a rider is left out if the route never comes within a ring of them" {
   walled_in = Seat { ring: :cockerels, place: 0 }
   expect level_of([near_rider, walled_in, far_rider]).riders == [near_rider, far_rider]
 }
+
+test "a rider who is proposed twice is seated once" {
+  expect level_of([near_rider, far_rider, near_rider]).riders == [near_rider, far_rider]
+}
