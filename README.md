@@ -35,7 +35,7 @@ The riders on your own ring travel with you, so you have to meet them from the r
 
 ## What's only tested
 - How wide a gap is, and how near "alongside" is. The proofs take those as given.
-- Recording the waits, which is compared with a plain model on random play.
+- Recording the waits, which is compared with a plain model on random play of random levels, to the end of the round.
 - That a designed level is a good one: it seats its whole crowd, its rings have different speeds, and a person can follow its route with half a second to spare for each key. The designer searches for that route, and would leave out a rider if even its longest routes never met them all.
 - The screen, the keys and the options.
 

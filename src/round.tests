@@ -1,4 +1,5 @@
-import ./fair { Seat }
+import random { Rng }
+import ./fair { Fair, Railing, Seat, Speed }
 import ./designer { Tune }
 import ./samples { far_rider, near_rider, outer_gap }
 import ./waits { Delay }
@@ -97,38 +98,118 @@ test "a wait that the tune cuts short counts, if the collector meant to cross" {
   expect round.waits.worst() == if is_leaning { Delay { gap: outer_gap, beats: 300 } } else { none }
 }
 
-const busy_level = designer.design(5, Tune.waves)
-
 type Command { lean: Way?, beats: u8 }
 
-// The model reads the waits back from a record of where the collector was, and who paid when.
-test "any play loses the time that its record shows" (commands: List<Command>) {
-  var round = Round.new(busy_level), trail = [round.spot] + List<Spot>()
+// A round that was played to its end, where the collector was at each beat, and the way that they
+// were still hoping to step.
+type Record { round: Round, trail: List<Spot>, lean: Way? }
+
+fn record_of(chosen: Level, commands: [Command]) -> Record {
+  var record = Record { round: Round.new(chosen), trail: [chosen.start], lean: none }
   for command in commands {
-    round.lean_toward(command.lean)
-    for _ in 0..command.beats {
-      // The last beat has a rule of its own, which is tested above.
-      if round.is_over() or round.beat == busy_level.beats() - 1 { break }
-      round.tick()
-      trail.push(round.spot)
+    if record.round.is_over() { break }
+    record.round.lean_toward(command.lean)
+    record.lean = command.lean
+    record.ride(command.beats)
+  }
+
+  record.ride(chosen.beats())
+  record
+}
+
+fn Record.ride(edit self, beats: Size) {
+  for _ in 0..beats {
+    if @round.is_over() { return }
+    ring = @round.spot.ring
+    @round.tick()
+    @trail.push(@round.spot)
+    if @round.spot.ring != ring { @lean = none }
+  }
+}
+
+// The first gap that a ride brings the collector to, on the way from `from` to the ring numbered
+// `to`.
+fn model_gap(chosen: Level, from: Spot, to: Int) -> Gap? {
+  gaps = chosen.fair.gaps.filter(gap => Int(gap.railing) == min(Int(from.ring), to))
+  for beats in 0..1440 {
+    bearing = from.bearing + beats * chosen.fair.velocity(from.ring)
+    for gap in gaps {
+      offset = (gap.hour * 120 - bearing + 720).floor_mod(1440) - 720
+      if offset.abs() <= gap.railing.half_gap { return gap }
     }
   }
 
-  var lost = Map<Gap, Size>(), last_event = 0
-  for beat in 1..trail.size {
-    (from, to) = (trail[beat - 1], trail[beat])
+  none
+}
+
+// The model reads the waits back from the record. The list is in order of the first wait at each
+// gap.
+fn Record.model_delays(self) -> List<Delay> {
+  chosen = @round.level
+  var waits = List<(Gap?, Int)>(), last_event = 0
+  for beat in 1..@trail.size {
+    (from, to) = (@trail[beat - 1], @trail[beat])
     if from.ring != to.ring {
-      railing = fair.Railing.all[min(Int(from.ring), Int(to.ring))]
-      gaps = busy_level.fair.gaps.filter(gap => gap.railing == railing)
-      nearest = gaps.min_by(gap => ((gap.hour * 120 - to.bearing + 2160) % 1440 - 720).abs())
-      waited = beat - 1 - last_event
-      if waited > 0 {
-        lost.get_or_insert(nearest else panic("no gap"), 0) += waited
-      }
+      waits.push((model_gap(chosen, from, Int(to.ring)), beat - 1 - last_event))
     }
 
-    if from.ring != to.ring or round.paid_at.has(beat) { last_event = beat }
+    if from.ring != to.ring or @round.paid_at.has(beat) { last_event = beat }
   }
 
-  expect round.waits.lost == lost and lost.values().sum() <= round.beat
+  if @lean is some(way) {
+    to = Int(@round.spot.ring) + way.rings
+    waits.push((model_gap(chosen, @round.spot, to), @round.beat - last_event))
+  }
+
+  var lost = Map<Gap, Size>()
+  for (crossing, beats) in waits {
+    if crossing is some(gap) and beats > 0 { lost.get_or_insert(gap, 0) += beats }
+  }
+
+  lost.map((gap, beats) => Delay { gap, beats })
+}
+
+fn expect_model_waits(chosen: Level, commands: [Command]) {
+  record = record_of(chosen, commands)
+  (round, delays) = (record.round, record.model_delays())
+  expect round.is_over() and round.waits.lost.map((gap, beats) => Delay { gap, beats }) == delays
+  expect delays.sum(delay => delay.beats) <= round.beat
+  expect round.waits.worst() == delays.sorted_by(delay => -delay.beats).first()
+}
+
+const busy_level = designer.design(5, Tune.waves)
+
+test "any play loses the time that its record shows" (commands: List<Command>) {
+  expect_model_waits(busy_level, commands)
+}
+
+fn random_lean(edit rng: Rng) -> Way? { [none, some(Way.inward), some(Way.outward)][rng.below(3)] }
+
+// Unlike a designed level, this may have gaps that overlap, a railing with none, or a tune so short
+// that its last beat often has a step or a fare.
+fn rough_level(edit rng: Rng) -> Level {
+  var speeds: [Speed; 6] = [5, 6, 7, 8, 9, 10]
+  rng.shuffle(edit speeds)
+  gaps = List.filled_by(rng.below(30), _ => {
+    Gap { railing: Railing.all[rng.below(5)], hour: rng.between(1, 12) }
+  })
+
+  seats = List.filled_by(40, _ => {
+    ring = Ring.all[rng.below(6)]
+    Seat { ring, place: rng.below(ring.places) }
+  })
+
+  start = Spot { ring: Ring.all[rng.below(6)], bearing: rng.below(1440) }
+  route = List.filled_by(rng.between(1, 400), _ => random_lean(edit rng))
+  Level.new(Fair { speeds, is_middle_clockwise: rng.chance(0.5), gaps }, start, route, seats)
+}
+
+test "so does busy play of any level, up to its last beat" (seed: u64) {
+  var rng = random.new(seed)
+  chosen = rough_level(edit rng)
+  commands = List.filled_by(40, _ => {
+    Command { lean: random_lean(edit rng), beats: u8(rng.below(40)) }
+  })
+
+  expect_model_waits(chosen, commands)
 }
