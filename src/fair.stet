@@ -112,6 +112,15 @@ pub fn Gap.is_beside(self, spot: Spot, way: Way) -> Bool {
 
 // The gap that the collector could step through right now.
 pub fn Fair.gap_beside(self, spot: Spot, way: Way) -> Gap? {
+  // It's one of the fair's gaps, it's where they stand, and it leads the way that they asked.
+  claim if result is some(gap) {
+    rings = (Int(spot.ring), Int(spot.ring) + way.rings)
+    @gaps.has(gap)
+      and gap.spans(spot.bearing)
+      and Int(gap.railing.inner) == min(rings.0, rings.1)
+      and Int(gap.railing.outer) == max(rings.0, rings.1)
+  }
+
   @gaps.first_where(gap => gap.is_beside(spot, way))
 }
 

@@ -1,7 +1,7 @@
 // One go at a level, a beat at a time.
 import ./fair { Gap, Ring, Spot, Way }
 import ./level { Level }
-import ./waits { Waits }
+import ./waits { Beat, Waits }
 
 // `lean` is the way that the player has asked to step. It's kept until a gap comes, so that a step
 // doesn't depend on hitting one beat. `paid_at` has the beat at which each of the level's riders
@@ -19,7 +19,7 @@ pub type Round {
 
 pub fn Round.new(take chosen: Level) -> Round {
   claim result.level == chosen and result.spot == chosen.start and result.beat == 0
-  claim result.fares() == 0
+  claim result.fares() == 0 and result.waits.history.is_empty()
 
   paid_at: List<Size?> = List.filled(chosen.riders.size, none)
   Round { spot: chosen.start, paid_at, level: chosen }
@@ -84,26 +84,42 @@ pub fn Round.tick(edit self) {
     }
   }
 
-  if @is_over() { return }
-  crossed = if @lean is some(way) { @level.fair.gap_beside(@spot, way) } else { none }
-  @spot = @level.fair.next_spot(@spot, @lean)
-  @beat += 1
-  if crossed is some(gap) {
-    @waits.charge_to(gap)
-    @lean = none
-  } else {
-    @waits.ride()
+  // The waits are told what really happened. If the tune ends on a lean, they're told as much as
+  // if the collector had gone on to step through that gap.
+  claim if not (old self).is_over() {
+    crossing = if old @lean is some(way) { @level.fair.gap_beside(old @spot, way) } else { none }
+    played = old @waits.history + [Beat { crossing, has_fare: @paid_at != old @paid_at }]
+    (crossing is not none) == (@spot.ring != old @spot.ring)
+      and if @beat == @level.beats() and @awaited_gap() is some(gap) {
+        @waits.history == played + [Beat { crossing: gap, has_fare: false }]
+      } else {
+        @waits.history == played
+      }
   }
 
+  // A lean is kept until its step, and is good for only the one.
+  claim @lean == if @spot.ring == old @spot.ring { old @lean } else { none }
+
+  if @is_over() { return }
+  crossing = if @lean is some(way) { @level.fair.gap_beside(@spot, way) } else { none }
+  @spot = @level.fair.next_spot(@spot, @lean)
+  @beat += 1
+  if crossing is not none { @lean = none }
+
+  var has_fare = false
   for index, rider in @level.riders {
     if @paid_at[index] is none and @level.fair.is_alongside(@spot, rider, @beat) {
       @paid_at[index] = @beat
-      @waits.take_fare()
+      has_fare = true
     }
   }
 
+  @waits.record(Beat { crossing, has_fare })
+
   // A wait that the end of the tune cuts short was lost too.
-  if @beat == @level.beats() and @awaited_gap() is some(gap) { @waits.charge_to(gap) }
+  if @beat == @level.beats() and @awaited_gap() is some(gap) {
+    @waits.record(Beat { crossing: gap, has_fare: false })
+  }
 }
 
 // Plays one beat as the level's own route does.

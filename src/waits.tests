@@ -3,8 +3,8 @@ import ./samples { inner_gap, outer_gap }
 fn waits_of(crossings: [(Gap, Size)]) -> Waits {
   var waits = Waits.new()
   for (gap, beats) in crossings {
-    for _ in 0..beats { waits.ride() }
-    waits.charge_to(gap)
+    for _ in 0..beats { waits.record(Beat { crossing: none, has_fare: false }) }
+    waits.record(Beat { crossing: gap, has_fare: false })
   }
 
   waits
