@@ -25,17 +25,16 @@ You are `@`. A `$` is a rider who hasn't paid, an `o` is one who has, and a `◇
 The riders on your own ring travel with you, so you have to meet them from the ring next door. Leave too early and you'll have to come back for someone. Leave too late and you'll wait for another gap. There are six tunes, and each has more riders and less time to spare.
 
 ## What's proved
-- In each beat, either your ring carries you, or you step one ring the way that you're leaning, straight through a gap. An open gap always lets you through.
+- In each beat, either your ring carries you, or you step one ring the way that you're leaning, straight through a gap. An open gap always lets you through, and the gap that you're said to be heading for is the first that your ride comes to.
 - Neighboring rings turn opposite ways. A ring's places divide its circle evenly, and keep their order at every beat.
 - No level lists a place twice, so nobody can count as two fares.
 - Every level has a route from the start that takes every fare before the tune ends, when it's played by the game's own rules.
-- At the end of each beat, the riders who are alongside and haven't paid do pay. Nobody else does, and nobody pays twice. While you ride, nobody on the next ring can slip past between two beats.
+- At the end of each beat, the riders who are alongside and haven't paid do pay. Nobody else does, and nobody pays twice. Nobody on the next ring can slip past between two beats, whether you ride or step.
 - A round lasts until the tune ends or everyone has paid, and after that no beat changes it.
 - The time lost at each crossing is exactly the idle time before your steps through it, with any wait that the tune cuts short. No beat is blamed twice. The crossing that's picked as the worst has the largest total, and in a tie it's the one that you waited for first.
 
 ## What's only tested
 - How wide a gap is, and how near "alongside" is. The proofs take those as given.
-- Which gap you're heading for when the tune ends. That, and all the waits, are compared with a plain model on random play of random levels.
 - That a designed level is a good one: it seats its whole crowd, its rings have different speeds, and a person can follow its route with half a second to spare for each key. The designer searches for that route, and would leave out a rider if even its longest routes never met them all.
 - The screen, the keys and the options.
 

@@ -161,10 +161,33 @@ pub fn Fair.next_spot(self, spot: Spot, lean: Way?) -> Spot {
   Spot { ring: spot.ring, bearing: @carry(spot.ring, spot.bearing, 1) }
 }
 
+// The gap that would be beside the collector if they stayed on their ring for this many beats.
+pub spec fn gap_after(fair: Fair, spot: Spot, way: Way, beats: Size) -> Gap? {
+  fair.gap_beside(
+    Spot { ring: spot.ring, bearing: fair.carry(spot.ring, spot.bearing, beats) },
+    way,
+  )
+}
+
 // The first gap on that side that the ride will bring the collector to, if there's any.
 pub fn Fair.next_gap(self, spot: Spot, way: Way) -> Gap? {
+  claim if result is some(gap) {
+    any wait in 0..full_turn {
+      gap_after(self, spot, way, wait) == gap
+        and every sooner in 0..wait { gap_after(self, spot, way, sooner) is none }
+    }
+  }
+
+  // Every ring is back where it began after this many beats, so waiting longer is no use.
+  claim if result is none {
+    every wait in 0..full_turn { gap_after(self, spot, way, wait) is none }
+  }
+
   var ahead = spot
-  for _ in 0..full_turn {
+  for wait in 0..full_turn {
+    invariant ahead.ring == spot.ring and ahead.bearing == @carry(spot.ring, spot.bearing, wait)
+    invariant every sooner in 0..wait { gap_after(self, spot, way, sooner) is none }
+
     if @gap_beside(ahead, way) is some(gap) { return gap }
     ahead = @next_spot(ahead, none)
   }
@@ -189,4 +212,19 @@ pub proof fn nobody_slips_past(fair: Fair, spot: Spot, rider: Seat, beat: u32) {
 
   claim fair.is_alongside(spot, rider, beat)
     or fair.is_alongside(fair.next_spot(spot, none), rider, Int(beat) + 1)
+}
+
+// Nor during a step, when the collector stands still and a rider goes by. That covers the riders
+// who are on or next to either ring.
+pub proof fn nobody_slips_past_a_step(fair: Fair, from: Spot, to: Ring, rider: Seat, beat: u32) {
+  require (Int(to) - Int(from.ring)).abs() == 1
+  require min((Int(rider.ring) - Int(from.ring)).abs(), (Int(rider.ring) - Int(to)).abs()) <= 1
+  require (if fair.velocity(rider.ring) > 0 {
+    clockwise_from(fair.bearing_of(rider, beat), from.bearing)
+  } else {
+    clockwise_from(from.bearing, fair.bearing_of(rider, beat))
+  }) <= fair.speeds[Int(rider.ring)]
+
+  claim fair.is_alongside(from, rider, beat)
+    or fair.is_alongside(Spot { ring: to, bearing: from.bearing }, rider, Int(beat) + 1)
 }

@@ -50,3 +50,38 @@ test "the next gap is the one that the ride is turning toward" {
   expect sample.next_gap(Spot { ring: :gondolas, bearing: 60 }, :outward) == right_gap
   expect sample.next_gap(Spot { ring: :gallopers, bearing: 300 }, :outward) is none
 }
+
+test "each railing is between its own two rings, and its gaps are as wide as they should be" {
+  (index, half_width) = each((0, 100), (1, 64), (2, 48), (3, 40), (4, 34))
+  (inner, outer) = (Ring.all[index], Ring.all[index + 1])
+  grounds = Fair { ..sample, gaps: [Gap { railing: Railing.all[index], hour: 3 }] }
+  for bearing in 0..full_turn {
+    is_open = 360 - half_width <= bearing <= 360 + half_width
+    for ring in Ring.all {
+      spot = Spot { ring, bearing }
+      expect grounds.next_spot(spot, :inward).ring
+        == if is_open and ring == outer { inner } else { ring }
+      expect grounds.next_spot(spot, :outward).ring
+        == if is_open and ring == inner { outer } else { ring }
+    }
+  }
+}
+
+test "alongside is within 10 to either side, and at most one ring away" {
+  rider = Seat { ring: :dragons, place: 0 }
+  for ring in Ring.all {
+    bearings = List
+      .filled_by(full_turn, bearing => bearing)
+      .filter(bearing => sample.is_alongside(Spot { ring, bearing }, rider, 0))
+    if ring is :cockerels | :dragons | :gondolas {
+      expect bearings.size == 21 and bearings.all(bearing => bearing <= 10 or bearing >= 1430)
+    } else {
+      expect bearings.is_empty()
+    }
+  }
+}
+
+test "the whole fair can turn the other way" {
+  grounds = Fair { ..sample, is_middle_clockwise: false }
+  expect Ring.all.map(ring => grounds.velocity(ring)) == [-10, 9, -8, 7, -6, 5]
+}
