@@ -30,7 +30,7 @@ The riders on your own ring travel with you, so you have to meet them from the r
 - No level lists a place twice, so nobody can count as two fares.
 - Every level has a route from the start that takes every fare before the tune ends, when it's played by the game's own rules.
 - At the end of each beat, the riders who are alongside and haven't paid do pay. Nobody else does, and nobody pays twice. Nobody on the next ring can slip past between two beats, whether you ride or step.
-- A round lasts until the tune ends or everyone has paid, and after that no beat changes it.
+- A round lasts until the tune ends or everyone has paid, and after that neither a beat nor a lean changes it. Only a beat can move you or take a fare.
 - The time lost at each crossing is exactly the idle time before your steps through it, with any wait that the tune cuts short. No beat is blamed twice. The crossing that's picked as the worst has the largest total, and in a tie it's the one that you waited for first.
 
 ## What's only tested

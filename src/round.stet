@@ -17,6 +17,19 @@ pub type Round {
   claim @paid_at.size == @level.riders.size
   claim @beat <= @level.beats()
 
+  // These hold for whatever is done to a round, including by methods that are added later.
+  claim every pub method { @level == old @level }
+  claim every pub method {
+    if (old self).is_over() { identical(self, old self) }
+  }
+  claim every pub method {
+    every index, before in old @paid_at { before is none or @paid_at[index] == before }
+  }
+
+  claim every pub method except [tick, follow_route] {
+    identical(self, Round { ..old self, lean: @lean })
+  }
+
 pub fn Round.new(take chosen: Level) -> Round {
   claim result.level == chosen and result.spot == chosen.start and result.beat == 0
   claim result.fares() == 0 and result.waits.history.is_empty()
@@ -33,6 +46,10 @@ pub fn Round.fares(self) -> Size {
 }
 
 pub fn Round.unpaid_on(self, ring: Ring) -> Int {
+  claim result == range_list(0, @paid_at.size).count(index => {
+    @level.riders[index].ring == ring and @paid_at[index] is none
+  })
+
   var unpaid = 0
   for index, rider in @level.riders {
     if rider.ring == ring and @paid_at[index] is none { unpaid += 1 }
@@ -44,7 +61,7 @@ pub fn Round.unpaid_on(self, ring: Ring) -> Int {
 pub fn Round.has_every_fare(self) -> Bool {
   claim result == every beat in @paid_at { beat is not none }
 
-  @fares() == @level.riders.size
+  not @paid_at.has(none)
 }
 
 pub fn Round.is_over(self) -> Bool {
@@ -57,8 +74,12 @@ pub fn Round.is_over(self) -> Bool {
 // Asks to step at the next gap, or with none, to stay on this ring. There's no stepping off the
 // fair, so leaning toward its edge or its middle is the same as staying.
 pub fn Round.lean_toward(edit self, way: Way?) {
-  claim identical(self, Round { ..old self, lean: @lean })
+  claim if not (old self).is_over() {
+    @lean
+      == if way is some(wanted) and 0 <= Int(@spot.ring) + wanted.rings < 6 { way } else { none }
+  }
 
+  if @is_over() { return }
   has_ring = way is some(wanted) and @spot.ring.neighbor(wanted) is not none
   @lean = if has_ring { way } else { none }
 }
@@ -68,8 +89,6 @@ pub fn Round.awaited_gap(self) -> Gap? { @level.fair.next_gap(@spot, try @lean) 
 
 // Plays one beat, unless the round is over.
 pub fn Round.tick(edit self) {
-  claim @level == old @level
-  claim if (old self).is_over() { identical(self, old self) }
   claim if not (old self).is_over() {
     @beat == old @beat + 1 and @spot == @level.fair.next_spot(old @spot, old @lean)
   }

@@ -77,6 +77,13 @@ test "the last fare ends the round" {
   expect round.is_over() and round.beat == 43
 }
 
+test "a lean changes nothing once the round is over" {
+  var round = new_round([near_rider])
+  round.ride(100)
+  round.lean_toward(:inward)
+  expect round.is_over() and round.lean is none
+}
+
 test "a level's own route wins it" {
   expect can_be_won(samples.level_of([near_rider, far_rider], each(0, 43, 300)))
 }
