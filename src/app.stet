@@ -2,10 +2,10 @@
 // screen.
 import ./designer { Tune }
 import ./fair { Way }
-import ./round { Round }
+import ./round { Round, is_on_route }
 
 // A round begins paused, so that the player can look the fair over. `demonstration` is the
-// level's own route being played, which leaves the player's round and its report as they were.
+// level's own route being played.
 pub type App {
   pub readonly seed: u32,
   pub readonly tune: Tune,
@@ -13,12 +13,59 @@ pub type App {
   pub readonly is_paused: Bool = true,
   pub readonly demonstration: Round? = none,
 }
+  // The level is always the one that the fair's and the tune's numbers give.
+  claim @round.level == designer.design(@seed, @tune)
+
+  // The old hand only comes on after the player's round, plays the same level, and wins it.
+  claim if @demonstration is some(shown) {
+    @round.is_over()
+      and shown.level == @round.level
+      and is_on_route(shown)
+      and (shown.has_every_fare() or not shown.is_over())
+  }
+
+  // A finished round, and so its report, is kept until the player asks for another.
+  claim every pub method except [retry, next_tune] {
+    if (old @round).is_over() { identical(@round, old @round) }
+  }
+
+  claim every pub method except [next_tune] { @seed == old @seed and @tune == old @tune }
+
+// Whether this tune of this fair is waiting to begin, with nobody paid and no time lost.
+spec fn is_ready(app: App, seed: u32, tune: Tune) -> Bool {
+  round = app.round
+  (app.seed, app.tune) == (seed, tune)
+    and app.is_paused
+    and app.demonstration is none
+    and (round.beat, round.spot) == (0, round.level.start)
+    and round.lean is none
+    and round.paid_at.all(beat => beat is none)
+    and round.waits.lost.is_empty()
+    and round.waits.idle == 0
+}
 
 pub fn App.new(seed: u32, tune: Tune) -> App {
+  claim is_ready(result, seed, tune)
+
   App { seed, tune, round: Round.new(designer.design(seed, tune)) }
 }
 
 pub fn App.tick(edit self) {
+  // A pause holds the round, and nothing else does.
+  claim @is_paused == old @is_paused
+  claim if @is_paused { identical(@round, old @round) }
+  claim if not @is_paused and not (old @round).is_over() {
+    @round.beat == old @round.beat + 1
+      and @round.spot == @round.level.fair.next_spot(old @round.spot, old @round.lean)
+  }
+
+  // The old hand plays on to the end.
+  claim if old @demonstration is some(before) {
+    @demonstration is some(shown) and (before.is_over() or shown.beat == before.beat + 1)
+  } else {
+    @demonstration is none
+  }
+
   if edit @demonstration is some(shown) {
     shown.follow_route()
   } else if not @is_paused {
@@ -33,6 +80,10 @@ pub fn App.shown(self) -> read Round {
 
 // The route is only given away once the player has had their go.
 pub fn App.toggle_demonstration(edit self) {
+  claim identical(self, App { ..old self, demonstration: @demonstration })
+  claim (@demonstration is not none) == (@round.is_over() and old @demonstration is none)
+  claim if @demonstration is some(shown) { shown.beat == 0 and shown.fares() == 0 }
+
   @demonstration = if @round.is_over() and @demonstration is none {
     Round.new(@round.level)
   } else {
@@ -42,20 +93,43 @@ pub fn App.toggle_demonstration(edit self) {
 
 // Steering also starts the organ.
 pub fn App.steer(edit self, way: Way?) {
+  claim not @is_paused and identical(@demonstration, old @demonstration)
+  claim @round.beat == old @round.beat and @round.spot == old @round.spot
+  claim @round.paid_at == old @round.paid_at and identical(@round.waits, old @round.waits)
+  claim if not @round.is_over() {
+    has_ring = way is some(wanted) and @round.spot.ring.neighbor(wanted) is not none
+    @round.lean == if has_ring { way } else { none }
+  }
+
   @round.lean_toward(way)
   @is_paused = false
 }
 
-pub fn App.set_paused(edit self, is_paused: Bool) { @is_paused = is_paused }
+pub fn App.set_paused(edit self, is_paused: Bool) {
+  claim identical(self, App { ..old self, is_paused })
+
+  @is_paused = is_paused
+}
 
 pub fn App.retry(edit self) {
+  claim @round.level == old @round.level and is_ready(self, old @seed, old @tune)
+
   @round = Round.new(@round.level)
   @is_paused = true
   @demonstration = none
 }
 
-// After the last tune, the program begins again at the next fair.
+// Goes on once the round is over. After the last tune, the program begins again at the next fair.
 pub fn App.next_tune(edit self) {
+  claim if not (old @round).is_over() {
+    identical(self, old self)
+  } else if Int(old @tune) < 5 {
+    Int(@tune) == Int(old @tune) + 1 and is_ready(self, old @seed, @tune)
+  } else {
+    is_ready(self, old @seed +% 1, :daisy_bell)
+  }
+
+  if not @round.is_over() { return }
   self = match Tune.all.get(Int(@tune) + 1) {
     some(next) => App.new(@seed, next)
     none => App.new(@seed +% 1, Tune.all[0])

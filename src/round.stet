@@ -32,7 +32,7 @@ pub type Round {
 
 pub fn Round.new(take chosen: Level) -> Round {
   claim result.level == chosen and result.spot == chosen.start and result.beat == 0
-  claim result.fares() == 0 and result.waits.history.is_empty()
+  claim result.fares() == 0 and result.lean is none and result.waits.history.is_empty()
 
   paid_at: List<Size?> = List.filled(chosen.riders.size, none)
   Round { spot: chosen.start, paid_at, level: chosen }
@@ -141,8 +141,23 @@ pub fn Round.tick(edit self) {
   }
 }
 
+// Whether the collector is where the level's route goes, with the fare of everyone that it has met.
+pub spec fn is_on_route(round: Round) -> Bool {
+  chosen = round.level
+  round.spot == level.spot_after(chosen.fair, chosen.start, chosen.route, round.beat)
+    and every index, rider in chosen.riders {
+      every past in 0..round.beat {
+        spot = level.spot_after(chosen.fair, chosen.start, chosen.route, past + 1)
+        if chosen.fair.is_alongside(spot, rider, past + 1) { round.paid_at[index] is not none }
+      }
+    }
+}
+
 // Plays one beat as the level's own route does.
 pub fn Round.follow_route(edit self) {
+  claim (old self).is_over() or @beat == old @beat + 1
+  claim if is_on_route(old self) { is_on_route(self) and (@has_every_fare() or not @is_over()) }
+
   if @is_over() { return }
   @lean_toward(@level.route[@beat])
   @tick()
@@ -154,14 +169,7 @@ pub fn can_be_won(chosen: Level) -> Bool {
 
   var round = Round.new(chosen)
   while not round.is_over() {
-    invariant round.level == chosen
-    invariant round.spot == level.spot_after(chosen.fair, chosen.start, chosen.route, round.beat)
-    invariant every index, rider in chosen.riders {
-      every past in 0..round.beat {
-        spot = level.spot_after(chosen.fair, chosen.start, chosen.route, past + 1)
-        if chosen.fair.is_alongside(spot, rider, past + 1) { round.paid_at[index] is not none }
-      }
-    }
+    invariant round.level == chosen and is_on_route(round)
 
     round.follow_route()
   }

@@ -38,7 +38,7 @@ fn handle_keys(edit app: App) {
   if ui.is_pressed(:char('p')) { app.set_paused(not app.is_paused) }
   if ui.is_pressed(:char('r')) { app.retry() }
   if ui.is_pressed(:char('v')) { app.toggle_demonstration() }
-  if app.round.is_over() and is_any_pressed([:char('n'), :enter]) { app.next_tune() }
+  if is_any_pressed([:char('n'), :enter]) { app.next_tune() }
 }
 
 fn is_any_pressed(keys: [Key]) -> Bool { keys.any(key => ui.is_pressed(key)) }
