@@ -1,3 +1,6 @@
+import ./designer { Tune }
+import ./fair { Way }
+
 // A Session runs the view with no terminal.
 type Player { app: App, session: ui.Session }
 
@@ -58,6 +61,77 @@ test "a key lights the next gap, and the collector steps through it" {
   expect player.screen().contains("◆")
   player.wait(100)
   expect player.app.round.spot.ring == :gondolas and not player.screen().contains("◆")
+}
+
+test "a key steps the collector back out" {
+  var player = Player.new()
+  player.press("i")
+  while player.app.round.spot.ring == :gallopers { player.app.tick() }
+  player.press(each("\x1b[B", "s", "o"))
+  expect player.words().contains("Stepping outward at the")
+  while player.app.round.spot.ring == :gondolas and not player.app.round.is_over() {
+    player.app.tick()
+  }
+
+  expect player.app.round.spot.ring == :gallopers
+}
+
+type Situation = not_begun | riding | leaning | paused | reporting | watching
+
+// After the start, the collector is on the second ring, which has a way in and a way out.
+fn app_in(situation: Situation) -> App {
+  var app = App.new(1, :daisy_bell)
+  if situation is :not_begun { return app }
+  app.steer(:inward)
+  while app.round.spot.ring == :gallopers { app.tick() }
+  if situation is :leaning { app.steer(:inward) }
+  if situation is :paused { app.set_paused(true) }
+  if situation is :reporting | :watching {
+    while not app.round.is_over() { app.tick() }
+  }
+
+  if situation is :watching { app.toggle_demonstration() }
+  app
+}
+
+// This is the README's table of keys. What each of these calls does is claimed in app.stet.
+fn after_key(take app: App, key: Str) -> App {
+  match key {
+    "\x1b[A" | "w" | "i" => app.steer(:inward)
+    "\x1b[B" | "s" | "o" => app.steer(:outward)
+    " " => app.steer(none)
+    "p" => app.set_paused(not app.is_paused)
+    "r" => app.retry()
+    "v" => app.toggle_demonstration()
+    "n" | "\r" => app.next_tune()
+    else => {}
+  }
+
+  app
+}
+
+data Summary { tune: Tune, beat: Size, lean: Way?, is_paused: Bool, is_watching: Bool }
+
+fn summary(app: App) -> Summary {
+  Summary {
+    tune: app.tune,
+    beat: app.round.beat,
+    lean: app.round.lean,
+    is_paused: app.is_paused,
+    is_watching: app.demonstration is not none,
+  }
+}
+
+test "every key does what the README says, and no other key does anything" {
+  before = app_in(each(Situation.all))
+  printable = List.filled_by(95, index => "{Char(u8(' ' + index))}")
+  for key in printable + ["\x1b[A", "\x1b[B", "\x1b[C", "\x1b[D", "\r", "\t", "\x7f"] {
+    var player = Player { app: before, session: ui.Session.new((80, 24)) }
+    _ = player.screen()
+    player.press(key)
+    expect (key, summary(player.app)) == (key, summary(after_key(before, key)))
+    expect (key, player.session.has_quit()) == (key, key == "q")
+  }
 }
 
 test "the scoreboard counts the fares and the time that's left" {
@@ -121,16 +195,17 @@ test "a collector who never crosses has no crossing to blame" {
   expect player.words().contains("No time was lost") and not player.screen().contains("◆")
 }
 
-test "n goes on to the next tune once this one is over, and after the last to the next fair" {
+test "n or Enter goes on once a tune is over, and after the last one to the next fair" {
   var player = Player.new()
-  player.press("n")
+  key = each("n", "\r")
+  player.press(key)
   expect player.words().contains("Fair 1, tune 1 of 6 Daisy Bell")
   for number in 1..=6 {
     expect player.words().contains("Fair 1, tune {number} of 6") and player.app.is_paused
     player.press(" ")
     player.wait_for_end()
     _ = player.screen()
-    player.press("n")
+    player.press(key)
   }
 
   expect player.words().contains("Fair 2, tune 1 of 6")
