@@ -30,5 +30,6 @@ SPEC.md is silent on these, so each is a decision that the owner may want to cha
 - If the tune ends while you're leaning, that wait is charged to the gap that you were heading for. If you weren't, it's charged to none.
 - If two crossings cost the same, the report names the one that you waited for first.
 - You can go on to the next tune whether or not you took every fare. After the sixth comes the first tune of the next fair.
+- Where two things share a cell, the collector hides a rider, and either hides a gap. But nothing hides the gap that the report marks.
 - A window that's too small pauses the round.
 - Nothing is saved, and the organ makes no sound.

@@ -141,12 +141,10 @@ fn Scene.draw_railings(self, edit frame: Frame) {
   }
 }
 
-fn Scene.draw_gaps(self, edit frame: Frame, lit_gap: Gap?) {
-  for gap in @fair.gaps {
-    (column, row) = @scale.cell_at(railing_radius(gap.railing), gap.bearing())
-    (glyph, style) = if gap == lit_gap { ("◆", lit_gap_style) } else { ("◇", gap_style) }
-    frame.put(column, row, glyph, style)
-  }
+fn Scene.draw_gap(self, edit frame: Frame, gap: Gap, is_lit: Bool) {
+  (column, row) = @scale.cell_at(railing_radius(gap.railing), gap.bearing())
+  (glyph, style) = if is_lit { ("◆", lit_gap_style) } else { ("◇", gap_style) }
+  frame.put(column, row, glyph, style)
 }
 
 fn Scene.draw_arrows(self, edit frame: Frame) {
@@ -182,7 +180,11 @@ pub fn draw(edit frame: Frame, shown: Round, lit_gap: Gap?) {
   scene.draw_decks(edit frame)
   scene.draw_railings(edit frame)
   scene.draw_arrows(edit frame)
-  scene.draw_gaps(edit frame, lit_gap)
+  for gap in shown.level.fair.gaps { scene.draw_gap(edit frame, gap, gap == lit_gap) }
   scene.draw_riders(edit frame, shown.level.riders, shown.paid_at)
   scene.put_on_deck(edit frame, shown.spot, "@", collector_style)
+
+  // In a small window, someone can share the gap's cell. Once the rides stop, they'd hide it for
+  // good.
+  if shown.is_over() and lit_gap is some(gap) { scene.draw_gap(edit frame, gap, is_lit: true) }
 }

@@ -153,3 +153,22 @@ test "a railing is drawn all the way around, except where it can be crossed" {
     }
   }
 }
+
+test "the gap that a report points out can be seen, wherever the rides stopped" {
+  size = each_size()
+  var crowd = List<Seat>()
+  for ring in Ring.all {
+    crowd.append(List.filled_by(ring.places, place => Seat { ring, place }))
+  }
+
+  chosen = designer.design(5, Tune.galop)
+  for extra_beats in 0..20 {
+    route = chosen.route + List.filled(extra_beats, none)
+    var round = Round.new(Level.new(chosen.fair, chosen.start, route, crowd))
+    while not round.is_over() { round.tick() }
+    for gap in chosen.fair.gaps {
+      sheet = Sheet.of(size, round, gap)
+      sheet.expect_marks("◆", [sheet.on_railing(gap.railing, gap.hour * 120)])
+    }
+  }
+}

@@ -263,3 +263,18 @@ test "whatever happens, the scoreboard is true" (happenings: List<Happening>) {
     expect screen.contains("Fares  {paid} of 32") or not screen.contains("CAROUSEL")
   }
 }
+
+test "a rider who stops next to the costliest crossing doesn't hide its mark" {
+  var player = Player { app: App.new(5, :galop), session: ui.Session.new((76, 22)) }
+  while not player.app.round.is_over() {
+    beat = player.app.round.beat
+    if beat % 30 == 0 {
+      player.app.steer(if beat % 7 < 5 { Way.inward } else { Way.outward })
+    }
+
+    player.app.tick()
+  }
+
+  // One mark is in the picture, and one in the words.
+  expect player.screen().count("◆") == 2
+}
