@@ -1,5 +1,6 @@
 import ./designer { Tune }
-import ./fair { Way }
+import ./fair { Ring, Seat, Way }
+import ./round { Round }
 
 // A Session runs the view with no terminal.
 type Player { app: App, session: ui.Session }
@@ -26,16 +27,25 @@ fn Player.wait(edit self, beats: Size) {
   }
 }
 
+// These columns of each line of the screen.
+fn Player.strip(edit self, from: Int, to: Int) -> List<Text> {
+  @screen().lines().map(line => {
+    var part = ""
+    for column, char in line.char_list() {
+      if from <= column < to { part.push_char(char) }
+    }
+
+    Text(part.trim_end())
+  })
+}
+
+fn Player.sidebar(edit self) -> List<Text> { @strip(51, 80) }
+
 // The sidebar's words, with its line breaks taken out.
 fn Player.words(edit self) -> Text {
   var words = List<Text>()
-  for line in @screen().lines() {
-    var side = ""
-    for column, char in line.char_list() {
-      if column >= 50 { side.push_char(char) }
-    }
-
-    for word in side.words() { words.push(word) }
+  for line in @sidebar() {
+    for word in line.words() { words.push(word) }
   }
 
   words.join(" ")
@@ -277,4 +287,111 @@ test "a rider who stops next to the costliest crossing doesn't hide its mark" {
 
   // One mark is in the picture, and one in the words.
   expect player.screen().count("◆") == 2
+}
+
+// The list of rides, worked out from how the seats move and from who has paid.
+fn rides_of(shown: Round) -> List<Text> {
+  titles = ["Teacups   ", "Swans     ", "Cockerels ", "Dragons   ", "Gondolas  ", "Gallopers "]
+  Ring.all.map(ring => {
+    is_clockwise = shown.level.fair.bearing_of(Seat { ring, place: 0 }, 1) < fair.full_turn / 2
+    var unpaid = 0
+    for index, rider in shown.level.riders {
+      if rider.ring == ring and shown.paid_at[index] is none { unpaid += 1 }
+    }
+
+    you = if ring == shown.spot.ring { "@" } else { " " }
+    owed = if unpaid == 0 { "" } else { "  {unpaid} to pay" }
+    "{you} {titles[Int(ring)]} {if is_clockwise { "↻" } else { "↺" }}{owed}"
+  })
+}
+
+// picture.tests checks what's drawn for a round, and this checks that it's the right round and gap.
+fn Player.expect_picture(edit self, shown: Round, lit_gap: Gap?) {
+  var frame = tui.Frame.new((49, 24))
+  picture.draw(edit frame, shown, lit_gap)
+  expect @strip(0, 49).join("\n").trim_end() == frame.text().trim_end()
+}
+
+fn Player.expect_live(edit self, shown: Round) {
+  @expect_picture(shown, shown.awaited_gap())
+  lines = @sidebar()
+  tenths = shown.level.beats() - shown.beat
+  expect lines[4] == "Fares  {shown.fares()} of {shown.level.riders.size}"
+  expect lines[5] == "Organ  {tenths / 10}.{tenths % 10} s"
+  expect lines[8..14] == rides_of(shown)
+
+  // The organ's bar has just enough of its 28 notes to cover the time that's left.
+  notes = lines[6].count("♪")
+  expect lines[6] == "♪".repeat(notes) + "·".repeat(28 - notes)
+  expect (notes - 1) * shown.level.beats() < tenths * 28 <= notes * shown.level.beats()
+}
+
+test "the screen follows the player's round, from the first beat to a win" {
+  var player = Player { app: App.new(each(1, 2, 3), :waves), session: ui.Session.new((80, 24)) }
+  while not player.app.round.is_over() {
+    player.app.steer(player.app.round.level.route[player.app.round.beat])
+    round = player.app.round
+    if round.beat % 5 == 0 {
+      player.expect_live(round)
+      expect player.words().contains(match (round.lean, round.awaited_gap()) {
+        (some(:inward), some(gap)) => "Stepping inward at the {gap.hour} o'clock gap."
+        (some(:outward), some(gap)) => "Stepping outward at the {gap.hour} o'clock gap."
+        else => "Riding the {round.spot.ring.title}."
+      })
+    }
+
+    player.app.tick()
+  }
+
+  worst = player.app.round.waits.worst() else panic("there was a wait")
+  player.expect_picture(copy player.app.round, worst.gap)
+  (inner, outer) = (Ring.all[Int(worst.gap.railing)], Ring.all[Int(worst.gap.railing) + 1])
+  expect player.words().contains(
+    "Every fare! You collected 18 fares. Most time lost waiting"
+      + " {worst.beats / 10}.{worst.beats % 10} s at the {worst.gap.hour} o'clock gap"
+      + " between the {inner.title} and the {outer.title}, marked ◆."
+  )
+}
+
+test "the screen follows the old hand while the player watches" {
+  var player = Player { app: app_in(:watching), session: ui.Session.new((80, 24)) }
+  var expected = Round.new(player.app.round.level)
+  _ = player.screen()
+  while not expected.is_over() {
+    if expected.beat % 5 == 0 {
+      player.expect_live(expected)
+      expect player.words().contains("Watch the old hand.")
+    }
+
+    player.wait(1)
+    expected.follow_route()
+  }
+
+  expect player.words().contains("The old hand took every fare, with 30.0 s to spare.")
+}
+
+test "the sidebar ends with the keys that are of use" {
+  (situation, help) = each(
+    (Situation.riding, "@ you $ fare ◇ gap ↑ in ↓ out Space stay p pause r restart q quit"),
+    (Situation.reporting, "v watch the old hand do it n next tune r try again q quit"),
+    (Situation.watching, "v back to your report r try again q quit"),
+  )
+
+  var player = Player { app: app_in(situation), session: ui.Session.new((80, 24)) }
+  expect player.words().ends_with(help)
+}
+
+test "the game needs 76 by 22, and stays paused when the window grows back" {
+  var player = Player.new()
+  player.session.resize((76, 22))
+  player.press(" ")
+  player.wait(2)
+  player.session.resize(each((75, 22), (76, 21)))
+  expect player.screen().contains("needs a window of 76 by 22")
+  player.press("i")
+  player.wait(2)
+  player.session.resize((76, 22))
+  player.wait(2)
+  expect player.app.round.beat == 2 and player.app.round.lean is none
+  expect player.screen().contains("Paused.")
 }
