@@ -27,6 +27,7 @@ The riders on your own ring travel with you, so you have to meet them from the r
 ## What's proved
 - In each beat, either your ring carries you, or you step one ring the way that you're leaning, straight through a gap. An open gap always lets you through, and the gap that you're said to be heading for is the first that your ride comes to.
 - Neighboring rings turn opposite ways. A ring's places divide its circle evenly, and keep their order at every beat.
+- You start at the top of the outermost ring with nobody alongside, and each ring has a speed of its own.
 - No level lists a place twice, so nobody can count as two fares.
 - Every level has a route from the start that takes every fare before the tune ends, when it's played by the game's own rules.
 - At the end of each beat, the riders who are alongside and haven't paid do pay. Nobody else does, and nobody pays twice. Nobody on the next ring can slip past between two beats, whether you ride or step.
@@ -37,7 +38,7 @@ The riders on your own ring travel with you, so you have to meet them from the r
 
 ## What's only tested
 - How wide a gap is, and how near "alongside" is. The proofs take those as given.
-- That a designed level is a good one: it seats its whole crowd, its rings have different speeds, and a person can follow its route with half a second to spare for each key. The designer searches for that route, and would leave out a rider if even its longest routes never met them all.
+- That a designed level is a good one: it seats its whole crowd, and a person can follow its route with half a second to spare for each key. The designer searches for that route, and would leave out a rider if even its longest routes never met them all.
 - The screen, the keys and the options.
 
 ## The code

@@ -31,8 +31,20 @@ const longest_rest = 110
 // How often a route carries on the way that it was going.
 const persistence = 0.8
 
+// Each ring has a speed of its own.
+pub spec fn has_six_speeds(grounds: Fair) -> Bool {
+  every outer in 0..6 {
+    every inner in 0..outer { grounds.speeds[inner] != grounds.speeds[outer] }
+  }
+}
+
 // The same seed and tune always give the same level.
 pub fn design(seed: u32, tune: Tune) -> Level {
+  // Fares are taken at the end of a beat, so a rider who began alongside could pass without paying.
+  claim every rider in result.riders { not result.fair.is_alongside(result.start, rider, 0) }
+  claim result.start == Spot { ring: :gallopers, bearing: 0 }
+  claim has_six_speeds(result.fair)
+
   var rng = random.stream(seed, Int(tune))
   grounds = random_fair(edit rng, tune.gaps_per_railing)
   start = Spot { ring: :gallopers, bearing: 0 }
@@ -66,6 +78,8 @@ fn rehearse(take chosen: Level) -> Round {
 }
 
 fn random_fair(edit rng: Rng, gaps_per_railing: Size) -> Fair {
+  claim has_six_speeds(result)
+
   var speeds: [Speed; 6] = [5, 6, 7, 8, 9, 10]
   rng.shuffle(edit speeds)
 
@@ -85,6 +99,8 @@ fn random_fair(edit rng: Rng, gaps_per_railing: Size) -> Fair {
 // Every ring gets a rider, and the rest sit anywhere. Nobody starts alongside the collector, since
 // they'd be gone before the first beat.
 fn random_crowd(edit rng: Rng, grounds: Fair, start: Spot, size: Size) -> List<Seat> {
+  claim every rider in result { not grounds.is_alongside(start, rider, 0) }
+
   var crowd = List<Seat>(), spare = List<Seat>()
   for ring in Ring.all {
     var seats = List.filled_by(ring.places, place => Seat { ring, place })
