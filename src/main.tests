@@ -27,6 +27,29 @@ test "the options choose the fair and the tune"
   expect main() == 0 and Stdout.out.contains("Galop") and Stdout.out.contains("42,")
 }
 
+test "each tune's number starts that tune" {
+  (number, title) = each(
+    ("1", "Daisy"),
+    ("2", "Seaside"),
+    ("3", "Waves"),
+    ("4", "Skaters"),
+    ("5", "Gladiators"),
+    ("6", "Galop"),
+  )
+
+  run_as_written()
+  Env.arguments = ["--tune", number]
+  Stdin.after(1s, "q")
+  expect main() == 0 and Stdout.out.contains(title)
+}
+
+test "with no options, it's the first tune of a random fair" {
+  run_as_written()
+  Random.below.answer_next(4321)
+  Stdin.after(1s, "q")
+  expect main() == 0 and Stdout.out.contains("4321,") and Stdout.out.contains("Daisy")
+}
+
 test "a tune that the organ doesn't have is refused"
     with Env = env_with(["--tune", each("0", "7")]) {
   expect main() == 2

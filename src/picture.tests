@@ -172,3 +172,33 @@ test "the gap that a report points out can be seen, wherever the rides stopped" 
     }
   }
 }
+
+// The style of the cell that has this point.
+fn style_at(frame: Frame, point: Point) -> Style {
+  var column = 0
+  for run in frame.runs()[point.y.to_int_clamped(0, frame.rows - 1)] {
+    column += run.text.char_count()
+    if point.x < F64(column) { return run.style }
+  }
+
+  panic("the row ends before that point")
+}
+
+test "each place keeps its stripe as it rides, and the collector and the fares stand out" {
+  var round = Round.new(designer.design(3, Tune.daisy_bell))
+  for _ in 0..each(0, 5, 13) { round.tick() }
+  var frame = Frame.new((129, 41))
+  draw(edit frame, round, none)
+  sheet = Sheet.of((129, 41), round)
+
+  // Reversed cells show even on a terminal with no colors.
+  for cell in sheet.find("@$") { expect style_at(frame, cell).reverse }
+  for cell in sheet.find("$") { expect style_at(frame, cell).color == gold }
+  for ring in Ring.all {
+    for place in 0..ring.places {
+      point = sheet.on_deck(ring, round.level.fair.bearing_of(Seat { ring, place }, round.beat))
+      if sheet.find("@$").any(cell => is_in(point, cell)) { continue }
+      expect style_at(frame, point).background == paint_of(ring).stripes[place % 2]
+    }
+  }
+}

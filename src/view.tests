@@ -11,9 +11,11 @@ fn Player.new() -> Player {
   player
 }
 
-fn Player.screen(edit self) -> Text {
-  @session.render((edit provider) => with ui.View = edit provider { show(edit @app) }).text()
+fn Player.frame(edit self) -> tui.Frame {
+  @session.render((edit provider) => with ui.View = edit provider { show(edit @app) })
 }
+
+fn Player.screen(edit self) -> Text { @frame().text() }
 
 fn Player.press(edit self, keys: Str) {
   @session.send_keys(keys)
@@ -394,4 +396,28 @@ test "the game needs 76 by 22, and stays paused when the window grows back" {
   player.wait(2)
   expect player.app.round.beat == 2 and player.app.round.lean is none
   expect player.screen().contains("Paused.")
+}
+
+test "the report calls the gap at the top 12 o'clock" {
+  // This fair has a gap at the start. The collector lets it go, and steps in when it's next beside
+  // them.
+  var player = Player { app: App.new(4, :daisy_bell), session: ui.Session.new((80, 24)) }
+  player.app.steer(none)
+  for _ in 0..20 { player.app.tick() }
+  while player.app.round.level.fair.gap_beside(player.app.round.spot, :inward)?.hour != 12 {
+    expect not player.app.round.is_over()
+    player.app.tick()
+  }
+
+  player.app.steer(:inward)
+  player.wait_for_end()
+  expect player.words().contains("at the 12 o'clock gap between the Gondolas and the Gallopers")
+}
+
+test "the organ's bar turns red for the last five seconds" {
+  var player = Player.new()
+  player.press(" ")
+  (beats_left, color) = each((51, tui.Color.numbered(120)), (50, tui.Color.numbered(203)))
+  while player.app.round.level.beats() - player.app.round.beat > beats_left { player.app.tick() }
+  expect player.frame().runs()[6].any(run => run.text.contains("♪") and run.style.color == color)
 }
