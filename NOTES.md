@@ -13,9 +13,11 @@ SPEC.md is silent on these, so each is a decision that the owner may want to cha
 2. Every ring has a whole number of places, and its riders keep their order forever.
 3. I can reach every rider in a level, from the start, before the tune ends.
 4. Every rider who passes alongside me pays, and nobody else does.
-5. Nobody pays twice.
+5. Nobody pays twice, or counts as two fares.
 6. When the tune ends, so does the collecting.
 7. The report shows the fares that I took, and the crossing where I lost the most time.
+8. A pause holds my round, watching the old hand leaves it and its report alone, and a restart gives me the same level with nobody paid.
+9. The screen shows things where they are, and going the way that they go.
 
 ## Other rules
 - A beat is a tenth of a second. A step takes one beat, in which no ride carries you.
@@ -26,9 +28,11 @@ SPEC.md is silent on these, so each is a decision that the owner may want to cha
 - A ring's size is the same at every fair. Its speed, its direction and the gaps change with each level.
 - A tune lasts as long as the quickest route that the designer found, plus from 30 seconds for the first tune down to 1 for the last. The player may find a quicker one.
 - The designer looks for a route of up to a minute that meets the whole crowd. If it finds none, it tries two minutes, and then four. Only then does it leave a rider out.
+- The organ's bar turns red for the last five seconds.
 - The last fare ends a round early.
 - If the tune ends while you're leaning, that wait is charged to the gap that you were heading for. If you weren't, it's charged to none.
 - If two crossings cost the same, the report names the one that you waited for first.
+- A pause doesn't hold the old hand.
 - You can go on to the next tune whether or not you took every fare. After the sixth comes the first tune of the next fair.
 - Where two things share a cell, the collector hides a rider, and either hides a gap. But nothing hides the gap that the report marks.
 - A window that's too small pauses the round.

@@ -25,21 +25,26 @@ You are `@`. A `$` is a rider who hasn't paid, an `o` is one who has, and a `◇
 The riders on your own ring travel with you, so you have to meet them from the ring next door. Leave too early and you'll have to come back for someone. Leave too late and you'll wait for another gap. There are six tunes, and each has more riders and less time to spare.
 
 ## What's proved
-- In each beat, either your ring carries you, or you step one ring the way that you're leaning, straight through a gap. An open gap always lets you through, and the gap that you're said to be heading for is the first that your ride comes to.
-- Neighboring rings turn opposite ways. A ring's places divide its circle evenly, and keep their order at every beat.
-- You start at the top of the outermost ring with nobody alongside, and each ring has a speed of its own.
+- In each beat, either your ring carries you, or you step one ring the way that you're leaning, straight through a gap. An open gap always lets you through, and a lean is good for one step. The gap that you're heading for is the first that your ride comes to.
+- Each ring has a speed of its own, and turns against its neighbors. A ring's places divide its circle evenly, and keep their order at every beat.
+- You start at the top of the outermost ring, with nobody alongside.
 - No level lists a place twice, so nobody can count as two fares.
-- Every level has a route from the start that takes every fare before the tune ends, when it's played by the game's own rules.
-- At the end of each beat, the riders who are alongside and haven't paid do pay. Nobody else does, and nobody pays twice. Nobody on the next ring can slip past between two beats, whether you ride or step.
+- Every level has a route from the start that takes every fare before the tune ends, when it's played by the game's own rules. The search for that route can't go on forever.
+- At the end of each beat, the riders who are alongside and haven't paid do pay. Nobody else does, and nobody pays twice. Nobody on the next ring can slip past between two beats, whether you ride or step. The counts of fares, and of riders still to pay on each ring, are right.
 - A round lasts until the tune ends or everyone has paid, and after that neither a beat nor a lean changes it. Only a beat can move you or take a fare.
 - The time lost at each crossing is exactly the idle time before your steps through it, with any wait that the tune cuts short. No beat is blamed twice. The crossing that's picked as the worst has the largest total, and in a tie it's the one that you waited for first.
 - A pause holds the round, and without one each beat plays it on. A restart gives the same level from its start, with nobody paid and no time lost. You can only go on to the next tune after a round, and the tunes come in order.
 - The old hand only plays after your round, on the same level, and ends with every fare. Watching leaves your round and its waits as they were.
 
+The proofs stop at the game's state: they don't cover what's drawn, or which key does what. They're also about calls that return, so they don't rule out a panic. An index or a sum that isn't proved safe is checked at run time.
+
 ## What's only tested
-- How wide a gap is, and how near "alongside" is. The proofs take those as given.
-- That a designed level is a good one: it seats its whole crowd, and a person can follow its route with half a second to spare for each key. The designer searches for that route, and would leave out a rider if even its longest routes never met them all.
-- The screen, the keys and the options.
+- Where an hour's gap is, how wide it is, how far a ring carries things in a beat, and how near "alongside" is. The proofs take those as given.
+- That a designed level is a good one: it seats its whole crowd, its tune has the right time to spare, and a person can follow its route with half a second to spare for each key. This is tested on generated fairs, and on some that are known to be hard. It isn't certain for every fair, since the designer would leave out a rider if even its longest routes never met them all.
+- The picture. It's read back at four sizes and compared with where you, the riders and the gaps really are. The arrows, railings and stripes are checked at one size each.
+- The sidebar and the report, which are compared with the round as it's played.
+- The keys. Every printable key, the arrows and Enter are tried before, during and after a round.
+- The options, the length of a beat, and the pause in a window that's too small.
 
 ## The code
 | File in src/ | What it has |

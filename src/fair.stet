@@ -71,6 +71,8 @@ pub fn angle_between(a: Bearing, b: Bearing) -> Int {
 
 // How far a ring turns clockwise in a beat. It's negative if the ring turns the other way.
 pub fn Fair.velocity(self, ring: Ring) -> Int {
+  claim result.abs() == @speeds[Int(ring)]
+
   speed = @speeds[Int(ring)]
   if (Int(ring) % 2 == 0) == @is_middle_clockwise { speed } else { -speed }
 }

@@ -85,7 +85,11 @@ pub fn Round.lean_toward(edit self, way: Way?) {
 }
 
 // The gap that the collector is going to step through.
-pub fn Round.awaited_gap(self) -> Gap? { @level.fair.next_gap(@spot, try @lean) }
+pub fn Round.awaited_gap(self) -> Gap? {
+  claim result == if @lean is some(way) { @level.fair.next_gap(@spot, way) } else { none }
+
+  @level.fair.next_gap(@spot, try @lean)
+}
 
 // Plays one beat, unless the round is over.
 pub fn Round.tick(edit self) {
