@@ -64,6 +64,11 @@ test "so does a level at a fair where none of the one-minute routes meets everyo
   expect_good_level(each(769, 4923, 146_420_119, 1_701_520_792), :gladiators)
 }
 
+test "so does a level whose quickest route leans between two gaps that are close together" {
+  (seed, tune) = each((81, Tune.daisy_bell), (329, Tune.seaside))
+  expect_good_level(u32(seed), tune)
+}
+
 test "so does a level at any fair" (seed: u32, tune: Tune) {
   set_time_limit(120s)
   expect_good_level(seed, tune)
