@@ -44,6 +44,7 @@ pub fn design(seed: u32, tune: Tune) -> Level {
   claim every rider in result.riders { not result.fair.is_alongside(result.start, rider, 0) }
   claim result.start == Spot { ring: :gallopers, bearing: 0 }
   claim has_six_speeds(result.fair)
+  claim level.can_be_copied(result.fair, result.start, result.route)
   claim terminates
 
   var rng = random.stream(seed, Int(tune))

@@ -12,13 +12,13 @@ test "every ring has its own speed, and every railing has its gaps" (seed: u32, 
   }
 }
 
-// Plays a level's route as a person would, with each key pressed half a second before its step.
-fn play_by_hand(chosen: Level) -> Round {
+// Plays a level's route as a person would, with each key pressed this long before its step.
+fn play_by_hand(chosen: Level, beats_early: Size) -> Round {
   var presses = Map<Int, Way?>(), rehearsal = Round.new(chosen)
   while not rehearsal.is_over() {
     (beat, ring) = (rehearsal.beat, rehearsal.spot.ring)
     rehearsal.follow_route()
-    if rehearsal.spot.ring != ring { presses[beat - 5] = chosen.route[beat] }
+    if rehearsal.spot.ring != ring { presses[beat - beats_early] = chosen.route[beat] }
   }
 
   var played = Round.new(chosen)
@@ -49,7 +49,14 @@ fn expect_good_level(seed: u32, tune: Tune) {
   expect Ring.all.all(ring => chosen.riders.any(rider => rider.ring == ring))
   expect chosen.start == Spot { ring: :gallopers, bearing: 0 }
   expect not chosen.riders.any(rider => chosen.fair.is_alongside(chosen.start, rider, 0))
-  expect play_by_hand(chosen).has_every_fare()
+
+  // Keys that are up to half a second early take every fare, at the same beats as the old hand.
+  old_hand = rehearse(chosen)
+  for beats_early in 0..=5 {
+    played = play_by_hand(chosen, beats_early)
+    expect played.has_every_fare()
+    expect played.paid_at == old_hand.paid_at and played.spot == old_hand.spot
+  }
 
   var idle = Round.new(chosen)
   while not idle.is_over() { idle.tick() }
@@ -65,7 +72,7 @@ test "so does a level at a fair where none of the one-minute routes meets everyo
 }
 
 test "so does a level whose quickest route leans between two gaps that are close together" {
-  (seed, tune) = each((81, Tune.daisy_bell), (329, Tune.seaside))
+  (seed, tune) = each((23, Tune.seaside), (81, Tune.daisy_bell), (329, Tune.seaside))
   expect_good_level(u32(seed), tune)
 }
 

@@ -26,6 +26,21 @@ pub spec fn is_met(grounds: Fair, start: Spot, route: [Way?], rider: Seat) -> Bo
   }
 }
 
+// Whether a person could copy a route. The key for each step can be pressed up to half a second
+// early, which is 5 beats, and the collector still rides as the route does until that very step.
+pub spec fn can_be_copied(grounds: Fair, start: Spot, route: [Way?]) -> Bool {
+  every step in 0..route.size {
+    ring = spot_after(grounds, start, route, step).ring
+    if spot_after(grounds, start, route, step + 1).ring != ring {
+      step >= 5 and every early in step - 5..step {
+        spot = spot_after(grounds, start, route, early)
+        spot.ring == ring
+          and grounds.next_spot(spot, route[step]) == spot_after(grounds, start, route, early + 1)
+      }
+    }
+  }
+}
+
 // Makes a level of those candidates whom the route passes, once each, and leaves the others out.
 pub fn Level.new(
   take grounds: Fair,
