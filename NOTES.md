@@ -26,7 +26,7 @@ SPEC.md is silent on these, so each is a decision that the owner may want to cha
 - A round starts paused. Any steering key starts it, or ends a pause.
 - A key is good for one step, and a later key replaces it. Leaning past the innermost or outermost ring is the same as staying.
 - A ring's size is the same at every fair. Its speed, its direction and the gaps change with each level.
-- A tune lasts as long as the quickest route that the designer found, plus from 30 seconds for the first tune down to 1 for the last. The player may find a quicker one.
+- A tune lasts as long as the quickest route that the designer found and a person could copy, plus from 30 seconds for the first tune down to 1 for the last. The player may find a quicker one.
 - The designer looks for a route of up to a minute that meets the whole crowd. If it finds none, it tries two minutes, and then four. Only then does it leave a rider out.
 - The organ's bar turns red for the last five seconds.
 - The last fare ends a round early.

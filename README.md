@@ -30,6 +30,7 @@ The riders on your own ring travel with you, so you have to meet them from the r
 - You start at the top of the outermost ring, with nobody alongside.
 - No level lists a place twice, so nobody can count as two fares.
 - Every level has a route from the start that takes every fare before the tune ends, when it's played by the game's own rules. The search for that route can't go on forever.
+- A person can copy that route: the key for each of its steps can be pressed up to half a second early, and gives the very same step.
 - At the end of each beat, the riders who are alongside and haven't paid do pay. Nobody else does, and nobody pays twice. Nobody on the next ring can slip past between two beats, whether you ride or step. The counts of fares, and of riders still to pay on each ring, are right.
 - A round lasts until the tune ends or everyone has paid, and after that neither a beat nor a lean changes it. Only a beat can move you or take a fare.
 - The time lost at each crossing is exactly the idle time before your steps through it, with any wait that the tune cuts short. No beat is blamed twice. The crossing that's picked as the worst has the largest total, and in a tie it's the one that you waited for first.
@@ -40,7 +41,7 @@ The proofs stop at the game's state: they don't cover what's drawn, or which key
 
 ## What's only tested
 - Where an hour's gap is, how wide it is, how far a ring carries things in a beat, and how near "alongside" is. The proofs take those as given.
-- That a designed level is a good one: it seats its whole crowd, its tune has the right time to spare, and a person can follow its route with half a second to spare for each key. This is tested on generated fairs, and on some that are known to be hard. It isn't certain for every fair, since the designer would leave out a rider if even its longest routes never met them all.
+- That a designed level is a good one: it seats its whole crowd, and its tune has the right time to spare. This is tested on generated fairs, and on some that are known to be hard. It isn't certain for every fair, since the designer would leave out a rider if even its longest routes never met them all.
 - The picture. It's read back at four sizes and compared with where you, the riders and the gaps really are. The arrows, railings and stripes are checked at one size each.
 - The sidebar and the report, which are compared with the round as it's played.
 - The keys. Every printable key, the arrows and Enter are tried before, during and after a round.

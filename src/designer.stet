@@ -54,13 +54,19 @@ pub fn design(seed: u32, tune: Tune) -> Level {
 
   var best = List<Way?>(), best_fares = 0
   for longest_route in route_limits {
+    invariant level.can_be_copied(grounds, start, best)
+
     for _ in 0..routes_to_try {
+      invariant level.can_be_copied(grounds, start, best)
+
       // Once a route has met everyone, only a quicker one is any use.
       beats = if best_fares == crowd.size { best.size } else { longest_route }
       route = random_route(edit rng, grounds, start, beats)
       trial = rehearse(Level.new(copy grounds, start, route, crowd))
-      if (trial.fares(), -trial.beat) > (best_fares, -best.size) {
-        best = trial.level.route[..trial.beat]
+      played = trial.level.route[..trial.beat]
+      is_better = (trial.fares(), -trial.beat) > (best_fares, -best.size)
+      if is_better and level.leaves_time_for_keys(grounds, start, played) {
+        best = played
         best_fares = trial.fares()
       }
     }
@@ -68,8 +74,9 @@ pub fn design(seed: u32, tune: Tune) -> Level {
     if best_fares == crowd.size { break }
   }
 
-  best.grow_by(tune.spare_beats, none)
-  Level.new(grounds, start, best, crowd)
+  spare: List<Way?> = List.filled(tune.spare_beats, none)
+  proof level.riding_on_can_be_copied(grounds, start, best, spare)
+  Level.new(grounds, start, best + spare, crowd)
 }
 
 // Plays a level's route as far as its last fare.
@@ -114,8 +121,8 @@ fn random_crowd(edit rng: Rng, grounds: Fair, start: Spot, size: Size) -> List<S
   crowd + rng.sample(spare, size - crowd.size)
 }
 
-// A wander that a person could copy. It never starts to lean while it's in a gap, so each step is
-// at the first beat of a gap, and a key pressed well beforehand gives the very same step.
+// A wander that a person could usually copy. It never starts to lean while it's in a gap, so each
+// step is at the first beat of a gap, though that may come too soon after the gap before.
 fn random_route(edit rng: Rng, grounds: Fair, start: Spot, beats: Size) -> List<Way?> {
   var route = List<Way?>(), spot = start, lean: Way? = none
   var way = Way.inward, rest = rng.between(shortest_rest, longest_rest)

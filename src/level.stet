@@ -1,6 +1,9 @@
 // A level: a fair, a tune's worth of time, and riders who can all be reached in that time.
 import ./fair { Fair, Seat, Spot, Way }
 
+// How long before a step a player may press its key.
+const notice_beats = 5
+
 // `route` has a lean for each beat of the tune. It's the evidence that the level can be won.
 pub type Level {
   pub readonly fair: Fair,
@@ -41,6 +44,29 @@ pub spec fn can_be_copied(grounds: Fair, start: Spot, route: [Way?]) -> Bool {
   }
 }
 
+// Where a route has gone so far doesn't depend on how it goes on.
+proof fn same_so_far(grounds: Fair, start: Spot, route: [Way?], more: [Way?], beats: Int) {
+  require beats <= route.size
+
+  claim spot_after(grounds, start, route + more, beats) == spot_after(grounds, start, route, beats)
+
+  if beats > 0 { same_so_far(grounds, start, route, more, beats - 1) }
+}
+
+// Riding on at the end of a route takes no keys.
+pub proof fn riding_on_can_be_copied(grounds: Fair, start: Spot, route: [Way?], ride: [Way?]) {
+  require can_be_copied(grounds, start, route)
+  require every lean in ride { lean is none }
+
+  claim can_be_copied(grounds, start, route + ride)
+
+  prove every beats in 0..=route.size {
+    spot_after(grounds, start, route + ride, beats) == spot_after(grounds, start, route, beats)
+  } by {
+    same_so_far(grounds, start, route, ride, beats)
+  }
+}
+
 // Makes a level of those candidates whom the route passes, once each, and leaves the others out.
 pub fn Level.new(
   take grounds: Fair,
@@ -65,6 +91,24 @@ pub fn Level.new(
 
 // How long the tune is.
 pub fn Level.beats(self) -> Size { @route.size }
+
+// Two gaps can be so close that a key for the second would take the collector through the first.
+pub fn leaves_time_for_keys(grounds: Fair, start: Spot, route: [Way?]) -> Bool {
+  claim result == can_be_copied(grounds, start, route)
+
+  spots = [start] + trail_of(grounds, start, route)
+  for step, lean in route {
+    ring = spots[step].ring
+    if spots[step + 1].ring != ring and lean is some(way) {
+      if step < notice_beats { return false }
+      for spot in spots[step - notice_beats..step] {
+        if spot.ring != ring or grounds.gap_beside(spot, way) is not none { return false }
+      }
+    }
+  }
+
+  true
+}
 
 // Where the collector is at the end of each beat.
 fn trail_of(grounds: Fair, start: Spot, route: [Way?]) -> List<Spot> {
