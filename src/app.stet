@@ -59,6 +59,9 @@ pub fn App.tick(edit self) {
       and @round.spot == @round.level.fair.next_spot(old @round.spot, old @round.lean)
   }
 
+  // The player's lean is kept until its step, and is good for only the one.
+  claim @round.lean == if @round.spot.ring == old @round.spot.ring { old @round.lean } else { none }
+
   // The old hand plays on to the end.
   claim if old @demonstration is some(before) {
     @demonstration is some(shown) and (before.is_over() or shown.beat == before.beat + 1)

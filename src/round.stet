@@ -26,6 +26,14 @@ pub type Round {
     every index, before in old @paid_at { before is none or @paid_at[index] == before }
   }
 
+  // Whoever is collecting, the player or the old hand, only a rider who is alongside pays.
+  claim every pub method {
+    every index, rider in @level.riders {
+      @paid_at[index] == (old @paid_at)[index]
+        or (@paid_at[index] == @beat and @level.fair.is_alongside(@spot, rider, @beat))
+    }
+  }
+
   claim every pub method except [tick, follow_route] {
     identical(self, Round { ..old self, lean: @lean })
   }
