@@ -57,8 +57,6 @@ pub fn design(seed: u32, tune: Tune) -> Level {
     invariant level.can_be_copied(grounds, start, best)
 
     for _ in 0..routes_to_try {
-      invariant level.can_be_copied(grounds, start, best)
-
       // Once a route has met everyone, only a quicker one is any use.
       beats = if best_fares == crowd.size { best.size } else { longest_route }
       route = random_route(edit rng, grounds, start, beats)

@@ -44,27 +44,12 @@ pub spec fn can_be_copied(grounds: Fair, start: Spot, route: [Way?]) -> Bool {
   }
 }
 
-// Where a route has gone so far doesn't depend on how it goes on.
-proof fn same_so_far(grounds: Fair, start: Spot, route: [Way?], more: [Way?], beats: Int) {
-  require beats <= route.size
-
-  claim spot_after(grounds, start, route + more, beats) == spot_after(grounds, start, route, beats)
-
-  if beats > 0 { same_so_far(grounds, start, route, more, beats - 1) }
-}
-
 // Riding on at the end of a route takes no keys.
 pub proof fn riding_on_can_be_copied(grounds: Fair, start: Spot, route: [Way?], ride: [Way?]) {
   require can_be_copied(grounds, start, route)
   require every lean in ride { lean is none }
 
   claim can_be_copied(grounds, start, route + ride)
-
-  prove every beats in 0..=route.size {
-    spot_after(grounds, start, route + ride, beats) == spot_after(grounds, start, route, beats)
-  } by {
-    same_so_far(grounds, start, route, ride, beats)
-  }
 }
 
 // Makes a level of those candidates whom the route passes, once each, and leaves the others out.
