@@ -5,8 +5,11 @@ SPEC.md is silent on these, so each is a decision that the owner may want to cha
 
 - **Do the railings turn?** No. They stand on the ground, so a gap stays put and a ride brings you to it.
 - **Who is "alongside"?** A rider who is level with you, on your ring or on one next to it. A fare can be handed over a railing, so it needs no gap.
-- **What time is "lost waiting"?** The time before a step in which you took no fare: from your last fare or step until this one. It's added up for each gap, and a gap is what SPEC.md calls a crossing. Pressing the key late doesn't hide a wait.
+- **What time is "lost waiting"?** The time before a step in which you took no fare: from your last fare or step until this one. It's added up for each gap, and a gap is what SPEC.md calls a crossing. Pressing the key late doesn't hide a wait, but a fare just before the step does. At fair 226, tune 6, press ↑ and nothing else: you wait 5.6 seconds for the gap, and the report says that no time was lost. The alternative is to count all the time that you spend leaning, fares or not.
 - **Must the riders be reachable one at a time, or all together?** All together, which is the stronger reading. Each level has a route that takes every fare.
+- **May the collector hide a rider?** Yes, where they share a cell. A rider on your own ring can be that close without being alongside, so at 80 by 24 an unpaid `$` can vanish under `@` for a second or two. The sidebar still counts them. The alternatives are a longer reach, or a mark of its own for that cell.
+- **Should `p` pause the old hand?** It doesn't, though a pause would make the route easier to study.
+- **Should capitals work as keys?** They don't, so with Caps Lock on no letter does anything, not even Q.
 
 ## Rules that must always hold
 1. I only ever step to the next ring, straight through a gap. The rides do all my other traveling.
@@ -29,11 +32,11 @@ SPEC.md is silent on these, so each is a decision that the owner may want to cha
 - A tune lasts as long as the quickest route that the designer found and a person could copy, plus from 30 seconds for the first tune down to 1 for the last. The player may find a quicker one.
 - The designer looks for a route of up to a minute that meets the whole crowd. If it finds none, it tries two minutes, and then four. Only then does it leave a rider out.
 - The organ's bar turns red for the last five seconds.
+- A rider who has just paid is a `*` for six beats.
 - The last fare ends a round early.
 - If the tune ends while you're leaning, that wait is charged to the gap that you were heading for. If you weren't, it's charged to none.
 - If two crossings cost the same, the report names the one that you waited for first.
-- A pause doesn't hold the old hand.
 - You can go on to the next tune whether or not you took every fare. After the sixth comes the first tune of the next fair.
-- Where two things share a cell, the collector hides a rider, and either hides a gap. But nothing hides the gap that the report marks.
+- Where two things share a cell, the collector hides a rider, and either hides a gap. But the report's mark hides whoever stopped in its cell.
 - A window that's too small pauses the round.
 - Nothing is saved, and the organ makes no sound.
