@@ -3,12 +3,8 @@
 ## Open questions
 SPEC.md is silent on these, so each is a decision that the owner may want to change.
 
-- **Do the railings turn?** No. They stand on the ground, so a gap stays put and a ride brings you to it.
-- **Who is "alongside"?** A rider who is level with you, on your ring or on one next to it. A fare can be handed over a railing, so it needs no gap.
 - **What time is "lost waiting"?** The time before a step in which you took no fare: from your last fare or step until this one. It's added up for each gap, and a gap is what SPEC.md calls a crossing. Pressing the key late doesn't hide a wait, but a fare just before the step does. At fair 226, tune 6, press ↑ and nothing else: you wait 5.6 seconds for the gap, and the report says that no time was lost. The alternative is to count all the time that you spend leaning, fares or not.
-- **Must the riders be reachable one at a time, or all together?** All together, which is the stronger reading. Each level has a route that takes every fare.
 - **May the collector hide a rider?** Yes, where they share a cell. A rider on your own ring can be that close without being alongside, so at 80 by 24 an unpaid `$` can vanish under `@` for a second or two. The sidebar still counts them. The alternatives are a longer reach, or a mark of its own for that cell.
-- **Should `p` pause the old hand?** It doesn't, though a pause would make the route easier to study.
 - **Should capitals work as keys?** They don't, so with Caps Lock on no letter does anything, not even Q.
 
 ## Rules that must always hold
@@ -21,8 +17,16 @@ SPEC.md is silent on these, so each is a decision that the owner may want to cha
 7. The report shows the fares that I took, and the crossing where I lost the most time.
 8. A pause holds my round, watching the old hand leaves it and its report alone, and a restart gives me the same level with nobody paid.
 9. The screen shows things where they are, and going the way that they go.
+10. However I pause the old hand, it takes the same route and every fare, and leaves my report alone.
 
 ## Other rules
+The owner has settled these:
+- The railings don't turn. They stand on the ground, so a gap stays put and a ride brings you to it.
+- A rider is "alongside" when they're level with you, on your ring or on one next to it, within a reach of 2.5° to each side. A fare can be handed over a railing, so it needs no gap.
+- One route must reach all of a level's riders together.
+- It's enough that a whole crowd and freedom from panics are tested and not proved, so long as README.md says so.
+
+The rest:
 - A beat is a tenth of a second. A step takes one beat, in which no ride carries you.
 - Places are for riders. The collector can stand anywhere on a ring, and a rider never blocks a step.
 - The collector starts at the top of the outermost ring, with nobody alongside.
@@ -38,5 +42,7 @@ SPEC.md is silent on these, so each is a decision that the owner may want to cha
 - If two crossings cost the same, the report names the one that you waited for first.
 - You can go on to the next tune whether or not you took every fare. After the sixth comes the first tune of the next fair.
 - Where two things share a cell, the collector hides a rider, and either hides a gap. But the report's mark hides whoever stopped in its cell.
-- A window that's too small pauses the round.
+- While you watch, `p` holds the old hand and the organ. Another `p` or any steering key lets it go on, and no key steers it. `v`, `r`, `n` and `q` work during the pause.
+- Every watching starts from the beginning, and running. Once the old hand has finished, its closing line stays, whatever `p` does.
+- A window that's too small pauses the round, or the old hand.
 - Nothing is saved, and the organ makes no sound.
