@@ -5,8 +5,8 @@ import ./round { Round }
 // A Session runs the view with no terminal.
 type Player { app: App, session: ui.Session }
 
-fn Player.new() -> Player {
-  var player = Player { app: App.new(1, :daisy_bell), session: ui.Session.new((80, 24)) }
+fn Player.new(seed: u32 = 1, tune: Tune = :daisy_bell) -> Player {
+  var player = Player { app: App.new(seed, tune), session: ui.Session.new((80, 24)) }
   _ = player.screen()
   player
 }
@@ -56,6 +56,16 @@ fn Player.words(edit self) -> Text {
 fn Player.wait_for_end(edit self) {
   while not @app.round.is_over() { @app.tick() }
 }
+
+// Presses the keys when the organ shows this many tenths of a second.
+fn Player.press_at(edit self, tenths: Size, keys: Str) {
+  for _ in 0..@app.shown().level.beats() - @app.shown().beat - tenths { @app.tick() }
+  expect @screen().contains("Organ  {tenths / 10}.{tenths % 10} s")
+  @press(keys)
+}
+
+const up = "\x1b[A"
+const down = "\x1b[B"
 
 test "the rides wait for a key, and then turn as time passes" {
   var player = Player.new()
@@ -420,4 +430,48 @@ test "the organ's bar turns red for the last five seconds" {
   (beats_left, color) = each((51, tui.Color.numbered(120)), (50, tui.Color.numbered(203)))
   while player.app.round.level.beats() - player.app.round.beat > beats_left { player.app.tick() }
   expect player.frame().runs()[6].any(run => run.text.contains("♪") and run.style.color == color)
+}
+
+// Plays the tune out, and reads the report of a wait at the outermost railing.
+fn Player.expect_report(edit self, wait: Str) {
+  @wait_for_end()
+  expect @words().contains("waiting {wait} gap between the Gondolas and the Gallopers")
+}
+
+test "fares taken while leaning don't shorten a wait, and nor does holding the key" {
+  var player = Player.new(226, :galop)
+  player.press_at(396, up)
+  is_held = each(false, true)
+  if is_held {
+    for tenths in reverse 346..396 { player.press_at(tenths, up) }
+  }
+
+  player.expect_report("5.6 s at the 4 o'clock")
+  expect player.words().contains("You collected 19 fares.")
+}
+
+test "asking that was withdrawn no longer counts" {
+  var player = Player.new(226, :galop)
+  player.press(up)
+  player.press_at(376, each(" ", down))
+  player.press_at(356, up)
+  player.expect_report("1.6 s at the 4 o'clock")
+}
+
+test "a wait begins at the key or at the last fare, whichever is earlier" {
+  // There's a fare at 32.1.
+  (tenths, wait) = each((326, "4.6 s at the 8 o'clock"), (236, "8.6 s at the 11 o'clock"))
+  var player = Player.new(226, :galop)
+  player.press(" ")
+  player.press_at(tenths, up)
+  player.expect_report(wait)
+}
+
+test "a fare doesn't shorten a wait that the tune cuts short" {
+  var player = Player.new(3, :galop)
+  player.press(" ")
+  player.press_at(87, up)
+  player.press_at(37, up)
+  player.expect_report("35.1 s at the 7 o'clock")
+  expect player.app.round.waits.lost.get(Gap { railing: :fourth, hour: 11 }) == 37
 }
