@@ -61,6 +61,9 @@ pub fn App.tick(edit self) {
 
   // The player's lean is kept until its step, and is good for only the one.
   claim @round.lean == if @round.spot.ring == old @round.spot.ring { old @round.lean } else { none }
+  claim if @round.lean is not none {
+    @round.leaned == old @round.leaned + @round.beat - old @round.beat
+  }
 
   // The old hand plays on to the end.
   claim if old @demonstration is some(before) {
@@ -103,6 +106,8 @@ pub fn App.steer(edit self, way: Way?) {
     has_ring = way is some(wanted) and @round.spot.ring.neighbor(wanted) is not none
     @round.lean == if has_ring { way } else { none }
   }
+
+  claim @round.leaned == if @round.lean == old @round.lean { old @round.leaned } else { 0 }
 
   @round.lean_toward(way)
   @is_paused = false

@@ -4,18 +4,20 @@ import ./level { Level }
 import ./waits { Beat, Waits }
 
 // `lean` is the way that the player has asked to step. It's kept until a gap comes, so that a step
-// doesn't depend on hitting one beat. `paid_at` has the beat at which each of the level's riders
-// paid, if they have.
+// doesn't depend on hitting one beat, and `leaned` is how many beats ago they asked. `paid_at` has
+// the beat at which each of the level's riders paid, if they have.
 pub type Round {
   pub readonly level: Level,
   pub readonly beat: Size = 0,
   pub readonly spot: Spot,
   pub readonly lean: Way? = none,
+  pub readonly leaned: Size = 0,
   pub readonly paid_at: List<Size?>,
   pub readonly waits: Waits = Waits.new(),
 }
   claim @paid_at.size == @level.riders.size
   claim @beat <= @level.beats()
+  claim if @lean is none { @leaned == 0 }
 
   // These hold for whatever is done to a round, including by methods that are added later.
   claim every pub method { @level == old @level }
@@ -35,7 +37,7 @@ pub type Round {
   }
 
   claim every pub method except [tick, follow_route] {
-    identical(self, Round { ..old self, lean: @lean })
+    identical(self, Round { ..old self, lean: @lean, leaned: @leaned })
   }
 
 pub fn Round.new(take chosen: Level) -> Round {
@@ -87,9 +89,14 @@ pub fn Round.lean_toward(edit self, way: Way?) {
       == if way is some(wanted) and 0 <= Int(@spot.ring) + wanted.rings < 6 { way } else { none }
   }
 
+  // Asking again, as a held key does, changes nothing. Anything else withdraws the earlier asking.
+  claim @leaned == if @lean == old @lean { old @leaned } else { 0 }
+
   if @is_over() { return }
   has_ring = way is some(wanted) and @spot.ring.neighbor(wanted) is not none
-  @lean = if has_ring { way } else { none }
+  lean = if has_ring { way } else { none }
+  if lean != @lean { @leaned = 0 }
+  @lean = lean
 }
 
 // The gap that the collector is going to step through.
@@ -130,12 +137,21 @@ pub fn Round.tick(edit self) {
 
   // A lean is kept until its step, and is good for only the one.
   claim @lean == if @spot.ring == old @spot.ring { old @lean } else { none }
+  claim @leaned == if @lean is none { 0 } else { old @leaned + @beat - old @beat }
+
+  // All the time spent leaning for a step is charged to its crossing, fares or not.
+  claim if @spot.ring != old @spot.ring {
+    old @lean is some(way)
+      and @level.fair.gap_beside(old @spot, way) is some(gap)
+      and (@waits.lost.get(gap) else 0) >= ((old @waits).lost.get(gap) else 0) + old @leaned
+  }
 
   if @is_over() { return }
   crossing = if @lean is some(way) { @level.fair.gap_beside(@spot, way) } else { none }
   @spot = @level.fair.next_spot(@spot, @lean)
   @beat += 1
   if crossing is not none { @lean = none }
+  @leaned = if @lean is none { 0 } else { @leaned + 1 }
 
   var has_fare = false
   for index, rider in @level.riders {

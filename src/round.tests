@@ -107,15 +107,16 @@ test "a wait that the tune cuts short counts, if the collector meant to cross" {
 
 type Command { lean: Way?, beats: u8 }
 
-// A round that was played to its end, where the collector was at each beat, and the way that they
-// were still hoping to step.
-type Record { round: Round, trail: List<Spot>, lean: Way? }
+// A round that was played to its end, where the collector was at each beat, the way that they were
+// still hoping to step, and the beats at which they changed their mind.
+type Record { round: Round, trail: List<Spot>, lean: Way?, asked_at: List<Int> = [] }
 
 fn record_of(chosen: Level, commands: [Command]) -> Record {
   var record = Record { round: Round.new(chosen), trail: [chosen.start], lean: none }
   for command in commands {
     if record.round.is_over() { break }
     record.round.lean_toward(command.lean)
+    if command.lean != record.lean { record.asked_at.push(record.round.beat) }
     record.lean = command.lean
     record.ride(command.beats)
   }
@@ -149,6 +150,12 @@ fn model_gap(chosen: Level, from: Spot, to: Int) -> Gap? {
   none
 }
 
+// A wait begins at the asking, or at the last fare or step if that's earlier.
+fn Record.model_wait(self, last_event: Int, end: Int) -> Int {
+  asked = @asked_at.last_where(beat => beat <= end) else panic("nobody steps without asking")
+  end - min(asked, last_event)
+}
+
 // The model reads the waits back from the record. The list is in order of the first wait at each
 // gap.
 fn Record.model_delays(self) -> List<Delay> {
@@ -157,15 +164,15 @@ fn Record.model_delays(self) -> List<Delay> {
   for beat in 1..@trail.size {
     (from, to) = (@trail[beat - 1], @trail[beat])
     if from.ring != to.ring {
-      waits.push((model_gap(chosen, from, Int(to.ring)), beat - 1 - last_event))
+      waits.push((model_gap(chosen, from, Int(to.ring)), @model_wait(last_event, beat - 1)))
     }
 
     if from.ring != to.ring or @round.paid_at.has(beat) { last_event = beat }
   }
 
-  if @lean is some(way) {
+  if @lean is some(way) and @round.beat == chosen.beats() {
     to = Int(@round.spot.ring) + way.rings
-    waits.push((model_gap(chosen, @round.spot, to), @round.beat - last_event))
+    waits.push((model_gap(chosen, @round.spot, to), @model_wait(last_event, @round.beat)))
   }
 
   var lost = Map<Gap, Size>()
