@@ -3,7 +3,7 @@
 ## Open questions
 SPEC.md is silent on these, so each is a decision that the owner may want to change.
 
-- **What time is "lost waiting"?** The time before a step in which you took no fare: from your last fare or step until this one. It's added up for each gap, and a gap is what SPEC.md calls a crossing. Pressing the key late doesn't hide a wait, but a fare just before the step does. At fair 226, tune 6, press ↑ and nothing else: you wait 5.6 seconds for the gap, and the report says that no time was lost. The alternative is to count all the time that you spend leaning, fares or not.
+- **Is a pending lean charged when the last fare comes on the tune's very last beat?** Yes. That round didn't end early, so the tune cut the wait short. One beat sooner, it would cost nothing.
 - **May the collector hide a rider?** Yes, where they share a cell. A rider on your own ring can be that close without being alongside, so at 80 by 24 an unpaid `$` can vanish under `@` for a second or two. The sidebar still counts them. The alternatives are a longer reach, or a mark of its own for that cell.
 - **Should capitals work as keys?** They don't, so with Caps Lock on no letter does anything, not even Q.
 
@@ -18,6 +18,7 @@ SPEC.md is silent on these, so each is a decision that the owner may want to cha
 8. A pause holds my round, watching the old hand leaves it and its report alone, and a restart gives me the same level with nobody paid.
 9. The screen shows things where they are, and going the way that they go.
 10. However I pause the old hand, it takes the same route and every fare, and leaves my report alone.
+11. All the time that I spend leaning for a step that I then take is charged to its crossing, fares or not, and no beat is charged twice.
 
 ## Other rules
 The owner has settled these:
@@ -37,8 +38,10 @@ The rest:
 - The designer looks for a route of up to a minute that meets the whole crowd. If it finds none, it tries two minutes, and then four. Only then does it leave a rider out.
 - The organ's bar turns red for the last five seconds.
 - A rider who has just paid is a `*` for six beats.
-- The last fare ends a round early.
-- If the tune ends while you're leaning, that wait is charged to the gap that you were heading for. If you weren't, it's charged to none.
+- The last fare ends a round early, and a lean that's still pending then costs nothing.
+- A wait ends at the step. It begins when you asked for that step, or at your last fare or step (or else the start of the round) if that's earlier. Paused time and the step's own beat never count. Waits are added up for each gap, and a gap is what SPEC.md calls a crossing.
+- Asking again for the way that you're already leaning changes nothing. Space or the opposite key withdraws your asking, and it no longer counts.
+- If the tune ends while you're leaning, that wait is charged by the same rule, to the gap that you were heading for. If you weren't, it's charged to none.
 - If two crossings cost the same, the report names the one that you waited for first.
 - You can go on to the next tune whether or not you took every fare. After the sixth comes the first tune of the next fair.
 - Where two things share a cell, the collector hides a rider, and either hides a gap. But the report's mark hides whoever stopped in its cell.

@@ -33,7 +33,7 @@ The riders on your own ring travel with you, so you have to meet them from the r
 - A person can copy that route: the key for each of its steps can be pressed up to half a second early, and gives the very same step.
 - At the end of each beat, the riders who are alongside and haven't paid do pay. Nobody else does, and nobody pays twice. Nobody on the next ring can slip past between two beats, whether you ride or step. The counts of fares, and of riders still to pay on each ring, are right.
 - A round lasts until the tune ends or everyone has paid, and after that neither a beat nor a lean changes it. Only a beat can move you or take a fare.
-- The time lost at each crossing is exactly the idle time before your steps through it, with any wait that the tune cuts short. No beat is blamed twice. The crossing that's picked as the worst has the largest total, and in a tie it's the one that you waited for first.
+- The time lost at each crossing is exactly the waits before your steps through it, with any wait that the tune cuts short. A wait begins when you asked for the step, or at your last fare or step if that's earlier, so all the time that you lean for a step that you take is charged, fares or not. Asking again for the same way changes nothing, and any other steering withdraws your asking. No beat is blamed twice. The crossing that's picked as the worst has the largest total, and in a tie it's the one that you waited for first.
 - A pause holds the round, and without one each beat plays it on. A restart gives the same level from its start, with nobody paid and no time lost. You can only go on to the next tune after a round, and the tunes come in order.
 - The old hand only plays after your round, on the same level, and ends with every fare. Watching leaves your round and its waits as they were.
 

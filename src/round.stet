@@ -18,6 +18,7 @@ pub type Round {
   claim @paid_at.size == @level.riders.size
   claim @beat <= @level.beats()
   claim if @lean is none { @leaned == 0 }
+  claim if @beat < @level.beats() { @leaned <= waits.ride_after(@waits.history) }
 
   // These hold for whatever is done to a round, including by methods that are added later.
   claim every pub method { @level == old @level }
@@ -126,10 +127,11 @@ pub fn Round.tick(edit self) {
   // if the collector had gone on to step through that gap.
   claim if not (old self).is_over() {
     crossing = if old @lean is some(way) { @level.fair.gap_beside(old @spot, way) } else { none }
-    played = old @waits.history + [Beat { crossing, has_fare: @paid_at != old @paid_at }]
+    has_fare = @paid_at != old @paid_at
+    played = old @waits.history + [Beat { crossing, has_fare, leaned: old @leaned }]
     (crossing is not none) == (@spot.ring != old @spot.ring)
       and if @beat == @level.beats() and @awaited_gap() is some(gap) {
-        @waits.history == played + [Beat { crossing: gap, has_fare: false }]
+        @waits.history == played + [Beat { crossing: gap, has_fare: false, leaned: @leaned }]
       } else {
         @waits.history == played
       }
@@ -151,21 +153,23 @@ pub fn Round.tick(edit self) {
   @spot = @level.fair.next_spot(@spot, @lean)
   @beat += 1
   if crossing is not none { @lean = none }
-  @leaned = if @lean is none { 0 } else { @leaned + 1 }
 
   var has_fare = false
   for index, rider in @level.riders {
+    invariant has_fare == (@paid_at != old @paid_at)
+
     if @paid_at[index] is none and @level.fair.is_alongside(@spot, rider, @beat) {
       @paid_at[index] = @beat
       has_fare = true
     }
   }
 
-  @waits.record(Beat { crossing, has_fare })
+  @waits.record(Beat { crossing, has_fare, leaned: @leaned })
+  @leaned = if @lean is none { 0 } else { @leaned + 1 }
 
   // A wait that the end of the tune cuts short was lost too.
   if @beat == @level.beats() and @awaited_gap() is some(gap) {
-    @waits.record(Beat { crossing: gap, has_fare: false })
+    @waits.record(Beat { crossing: gap, has_fare: false, leaned: @leaned })
   }
 }
 

@@ -88,12 +88,31 @@ test "a level's own route wins it" {
   expect can_be_won(samples.level_of([near_rider, far_rider], each(0, 43, 300)))
 }
 
-test "a wait runs from the last fare to the step, however late the key is pressed" {
+test "a wait runs from the key or the last fare, whichever is earlier, to the step" {
+  (asked, began) = each((0, 0), (42, 42), (43, 43), (50, 43), (66, 43))
   var round = new_round([near_rider, far_rider])
-  round.ride(each(0, 50, 66))
+  round.ride(asked)
   round.lean_toward(:inward)
   round.ride(100)
-  expect round.waits.worst() == Delay { gap: outer_gap, beats: 66 - 43 }
+  expect round.waits.worst() == Delay { gap: outer_gap, beats: 66 - began }
+}
+
+test "asking is withdrawn even if it's renewed within the beat" {
+  var round = new_round([near_rider, far_rider])
+  round.lean_toward(:inward)
+  round.ride(30)
+  round.lean_toward(each(none, some(Way.outward)))
+  round.lean_toward(:inward)
+  round.ride(100)
+  expect round.waits.worst() == Delay { gap: outer_gap, beats: 66 - 30 }
+}
+
+test "a pending lean costs nothing if the last fare comes before the tune's last beat" {
+  (beats, cost) = each((44, none), (43, some(43)))
+  var round = new_round([near_rider], beats)
+  round.lean_toward(:inward)
+  round.ride(100)
+  expect round.has_every_fare() and round.waits.worst()?.beats == cost
 }
 
 test "a wait that the tune cuts short counts, if the collector meant to cross" {

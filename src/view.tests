@@ -450,6 +450,15 @@ test "fares taken while leaning don't shorten a wait, and nor does holding the k
   expect player.words().contains("You collected 19 fares.")
 }
 
+test "paused time is no part of a wait" {
+  var player = Player.new(226, :galop)
+  player.press(up)
+  player.press_at(376, "p")
+  player.wait(20)
+  player.press(each("p", up))
+  player.expect_report("5.6 s at the 4 o'clock")
+}
+
 test "asking that was withdrawn no longer counts" {
   var player = Player.new(226, :galop)
   player.press(up)

@@ -2,7 +2,8 @@
 import ./fair { Gap }
 
 // What happened in one beat: the gap that the collector stepped through, and whether anyone paid.
-pub data Beat { crossing: Gap?, has_fare: Bool }
+// `leaned` is how many beats they had already been leaning for when it began.
+pub data Beat { crossing: Gap?, has_fare: Bool, leaned: Size }
 
 // `idle` is how many beats have gone by since the last fare or step. It isn't known which crossing
 // they were spent on until the collector takes one.
@@ -17,8 +18,9 @@ pub type Waits {
   claim @lost.keys() == gaps_waited_for(@history)
   claim every _, beats in @lost { beats > 0 }
 
-  // No beat is blamed on two crossings, and none in which the collector stepped or took a fare.
-  claim @lost.values().sum() + @idle <= @history.count(beat => is_idle(beat))
+  // No beat is blamed on two crossings, and none in which the collector stepped.
+  claim @idle <= ride_after(@history)
+  claim @lost.values().sum() + ride_after(@history) <= @history.count(beat => beat.crossing is none)
 
 pub data Delay { gap: Gap, beats: Size }
 
@@ -32,11 +34,24 @@ pub spec fn idle_after(history: [Beat]) -> Int {
   if is_idle(last) { idle_after(history[..history.size - 1]) + 1 } else { 0 }
 }
 
-// The idle time before each step through this gap, added up.
+// How many beats there have been since the last step, or else since the start.
+pub spec fn ride_after(history: [Beat]) -> Int {
+  claim result >= 0
+
+  last = history.last() else return 0
+  if last.crossing is none { ride_after(history[..history.size - 1]) + 1 } else { 0 }
+}
+
+// A wait begins when the step was asked for, or at the last fare or step if that's earlier.
+pub spec fn wait_before(step: Beat, earlier: [Beat]) -> Int {
+  max(step.leaned, idle_after(earlier))
+}
+
+// The waits before each step through this gap, added up.
 pub spec fn time_lost(history: [Beat], gap: Gap) -> Int {
   last = history.last() else return 0
   earlier = history[..history.size - 1]
-  time_lost(earlier, gap) + if last.crossing == gap { idle_after(earlier) } else { 0 }
+  time_lost(earlier, gap) + if last.crossing == gap { wait_before(last, earlier) } else { 0 }
 }
 
 // The gaps that cost any time, in the order of their first waits.
@@ -44,7 +59,7 @@ pub spec fn gaps_waited_for(history: [Beat]) -> [Gap] {
   last = history.last() else return []
   earlier = history[..history.size - 1]
   gaps = gaps_waited_for(earlier)
-  if last.crossing is some(gap) and idle_after(earlier) > 0 and not gaps.has(gap) {
+  if last.crossing is some(gap) and wait_before(last, earlier) > 0 and not gaps.has(gap) {
     gaps + [gap]
   } else {
     gaps
@@ -58,11 +73,15 @@ pub fn Waits.new() -> Waits {
 }
 
 // A step shows that the ride until now was a wait for its gap, and a fare that the ride wasn't
-// lost.
+// lost, unless the collector was leaning.
 pub fn Waits.record(edit self, beat: Beat) {
+  // A lean is good for only one step, so no wait reaches back into the one before.
+  proved require beat.leaned <= ride_after(@history)
+
   claim @history == old @history + [beat]
 
-  if beat.crossing is some(gap) and @idle > 0 { @lost.get_or_insert(gap, 0) += @idle }
+  wait = max(beat.leaned, @idle)
+  if beat.crossing is some(gap) and wait > 0 { @lost.get_or_insert(gap, 0) += wait }
   @idle = if beat.crossing is none and not beat.has_fare { @idle + 1 } else { 0 }
   @history = proof_only(@history + [beat])
 }

@@ -3,8 +3,11 @@ import ./samples { inner_gap, outer_gap }
 fn waits_of(crossings: [(Gap, Size)]) -> Waits {
   var waits = Waits.new()
   for (gap, beats) in crossings {
-    for _ in 0..beats { waits.record(Beat { crossing: none, has_fare: false }) }
-    waits.record(Beat { crossing: gap, has_fare: false })
+    for _ in 0..beats {
+      waits.record(Beat { crossing: none, has_fare: false, leaned: 0 })
+    }
+
+    waits.record(Beat { crossing: gap, has_fare: false, leaned: 0 })
   }
 
   waits
