@@ -484,3 +484,12 @@ test "a fare doesn't shorten a wait that the tune cuts short" {
   player.expect_report("35.1 s at the 7 o'clock")
   expect player.app.round.waits.lost.get(Gap { railing: :fourth, hour: 11 }) == 37
 }
+
+test "the picture beside the report shows an unpaid rider in the collector's cell" {
+  var player = Player.new(151, :galop)
+  player.press(up)
+  player.wait_for_end()
+  expect player.screen().contains("Fares  14 of 32")
+  drawn = player.strip(0, 49).join("\n")
+  expect (drawn.count("$"), drawn.count("&"), drawn.count("@")) == (17, 1, 0)
+}
