@@ -1,5 +1,6 @@
 // These tests read a picture back as a player does, and work out where things belong without any
 // of the picture's own geometry.
+import random
 import ./designer { Tune }
 import ./fair { Way }
 import ./level { Level }
@@ -79,12 +80,50 @@ test "the collector, the riders and the gaps are drawn where they are, all throu
       }
     }
 
-    sheet.expect_marks("@", [sheet.on_deck(round.spot.ring, round.spot.bearing)])
-    sheet.expect_marks("$", unpaid, covers: "@")
+    sheet.expect_marks("@&", [sheet.on_deck(round.spot.ring, round.spot.bearing)])
+    sheet.expect_marks("$&", unpaid)
     sheet.expect_marks("*", just_paid, covers: "@")
     sheet.expect_marks("o", paid, covers: "@")
     gaps = grounds.gaps.map(gap => sheet.on_railing(gap.railing, gap.hour * 120))
-    sheet.expect_marks("◇", gaps, covers: "@$*o")
+    sheet.expect_marks("◇", gaps, covers: "@&$*o")
+  }
+}
+
+fn every_seat() -> List<Seat> {
+  Ring.all.flat_map(ring => List.filled_by(ring.places, place => Seat { ring, place }))
+}
+
+// Each unpaid rider has a mark of their own, unless the report's mark is in their cell.
+fn expect_unpaid_in_sight(size: (Int, Int), round: Round, lit_gap: Gap?) {
+  sheet = Sheet.of(size, round, lit_gap)
+  var unpaid = List<Point>()
+  for index, rider in round.level.riders {
+    if round.paid_at[index] is none {
+      unpaid.push(sheet.on_deck(rider.ring, round.level.fair.bearing_of(rider, round.beat)))
+    }
+  }
+
+  covers = if round.is_over() { "◆" } else { "" }
+  sheet.expect_marks("$&", unpaid, covers)
+  sheet.expect_marks("@&", [sheet.on_deck(round.spot.ring, round.spot.bearing)], covers)
+  expect round.is_over() or sheet.find("$&").size == unpaid.size
+}
+
+// How much larger than the smallest a picture is.
+type Margin = Int where 0 <= it <= 40
+
+test "every unpaid rider can be seen, in any play at any size" (
+  seed: u32,
+  wider: Margin,
+  taller: Margin,
+) {
+  var rng = random.new(seed)
+  chosen = designer.design(seed, Tune.daisy_bell)
+  var round = Round.new(Level.new(chosen.fair, chosen.start, chosen.route, every_seat()))
+  while not round.is_over() {
+    round.lean_toward(if rng.chance(0.7) { Way.inward } else { Way.outward })
+    for _ in 0..rng.between(1, 150) { round.tick() }
+    expect_unpaid_in_sight((45 + wider, 22 + taller), round, rng.choice(chosen.fair.gaps))
   }
 }
 
@@ -156,11 +195,7 @@ test "a railing is drawn all the way around, except where it can be crossed" {
 
 test "the gap that a report points out can be seen, wherever the rides stopped" {
   size = each_size()
-  var crowd = List<Seat>()
-  for ring in Ring.all {
-    crowd.append(List.filled_by(ring.places, place => Seat { ring, place }))
-  }
-
+  crowd = every_seat()
   chosen = designer.design(5, Tune.galop)
   for extra_beats in 0..20 {
     route = chosen.route + List.filled(extra_beats, none)
