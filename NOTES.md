@@ -4,7 +4,6 @@
 SPEC.md is silent on these, so each is a decision that the owner may want to change.
 
 - **Is a pending lean charged when the last fare comes on the tune's very last beat?** Yes. That round didn't end early, so the tune cut the wait short. One beat sooner, it would cost nothing.
-- **May the collector hide a rider?** Yes, where they share a cell. A rider on your own ring can be that close without being alongside, so at 80 by 24 an unpaid `$` can vanish under `@` for a second or two. The sidebar still counts them. The alternatives are a longer reach, or a mark of its own for that cell.
 - **Should capitals work as keys?** They don't, so with Caps Lock on no letter does anything, not even Q.
 
 ## Rules that must always hold
@@ -19,6 +18,7 @@ SPEC.md is silent on these, so each is a decision that the owner may want to cha
 9. The screen shows things where they are, and going the way that they go.
 10. However I pause the old hand, it takes the same route and every fare, and leaves my report alone.
 11. All the time that I spend leaning for a step that I then take is charged to its crossing, fares or not, and no beat is charged twice.
+12. I can see every rider who hasn't paid, except under the report's mark.
 
 ## Other rules
 The owner has settled these:
@@ -44,7 +44,7 @@ The rest:
 - If the tune ends while you're leaning, that wait is charged by the same rule, to the gap that you were heading for. If you weren't, it's charged to none.
 - If two crossings cost the same, the report names the one that you waited for first.
 - You can go on to the next tune whether or not you took every fare. After the sixth comes the first tune of the next fair.
-- Where two things share a cell, the collector hides a rider, and either hides a gap. But the report's mark hides whoever stopped in its cell.
+- Where two things share a cell, the collector hides a rider who has paid, and anyone hides a gap. But the report's mark hides whoever stopped in its cell.
 - While you watch, `p` holds the old hand and the organ. Another `p` or any steering key lets it go on, and no key steers it. `v`, `r`, `n` and `q` work during the pause.
 - Every watching starts from the beginning, and running. Once the old hand has finished, its closing line stays, whatever `p` does.
 - A window that's too small pauses the round, or the old hand.

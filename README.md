@@ -11,7 +11,7 @@ It needs a terminal of at least 76 by 22, with Unicode. It looks best in 256 col
     tmp/main --fair 42 --tune 6    # the same numbers always give the same level
 
 ## Playing
-You are `@`. A `$` is a rider who hasn't paid, an `o` is one who has, and a `◇` is a gap.
+You are `@`. A `$` is a rider who hasn't paid, an `o` is one who has, and a `◇` is a gap. An `&` is you and an unpaid rider in the same cell, which takes no fare by itself.
 
 | Key | What it does |
 |-|-|
@@ -42,7 +42,7 @@ The proofs stop at the game's state: they don't cover what's drawn, or which key
 ## What's only tested
 - Where an hour's gap is, how wide it is, how far a ring carries things in a beat, and how near "alongside" is. The proofs take those as given.
 - That a designed level is a good one: it seats its whole crowd, and its tune has the right time to spare. This is tested on generated fairs, and on some that are known to be hard. It isn't certain for every fair, since the designer would leave out a rider if even its longest routes never met them all.
-- The picture. It's read back at four sizes and compared with where you, the riders and the gaps really are. The arrows, railings and stripes are checked at one size each.
+- The picture. It's read back at four sizes and compared with where you, the riders and the gaps really are. The arrows, railings and stripes are checked at one size each. That every unpaid rider can be seen, except under the report's mark, is tested on generated fairs, plays and windows.
 - The sidebar and the report, which are compared with the round as it's played.
 - The keys. Every printable key, the arrows and Enter are tried before, during and after a round.
 - The options, the length of a beat, and the pause in a window that's too small.

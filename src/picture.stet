@@ -109,8 +109,16 @@ fn Scene.stripe_at(self, ring: Ring, bearing: Bearing) -> Color {
   paint_of(ring).stripes[nearest_place % 2]
 }
 
+fn Scene.spot_of(self, seat: Seat) -> Spot {
+  Spot { ring: seat.ring, bearing: @fair.bearing_of(seat, @beat) }
+}
+
+fn Scene.cell_of(self, spot: Spot) -> (Int, Int) {
+  @scale.cell_at(radius_of(spot.ring), spot.bearing)
+}
+
 fn Scene.put_on_deck(self, edit frame: Frame, spot: Spot, glyph: Str, style: Style) {
-  (column, row) = @scale.cell_at(radius_of(spot.ring), spot.bearing)
+  (column, row) = @cell_of(spot)
   frame.put(column, row, glyph, style)
 }
 
@@ -161,7 +169,7 @@ fn Scene.draw_arrows(self, edit frame: Frame) {
 
 fn Scene.draw_riders(self, edit frame: Frame, riders: [Seat], paid_at: [Size?]) {
   for index, rider in riders {
-    spot = Spot { ring: rider.ring, bearing: @fair.bearing_of(rider, @beat) }
+    spot = @spot_of(rider)
     background = @stripe_at(spot.ring, spot.bearing)
     (glyph, style) = match paid_at[index] {
       none => ("$", rider_style)
@@ -174,6 +182,18 @@ fn Scene.draw_riders(self, edit frame: Frame, riders: [Seat], paid_at: [Size?]) 
   }
 }
 
+// A cell can be wider than the collector's reach, so they may share one with an unpaid rider.
+fn Scene.draw_collector(self, edit frame: Frame, shown: Round) {
+  var glyph: Str = "@"
+  for index, rider in shown.level.riders {
+    if shown.paid_at[index] is none and @cell_of(@spot_of(rider)) == @cell_of(shown.spot) {
+      glyph = "&"
+    }
+  }
+
+  @put_on_deck(edit frame, shown.spot, glyph, collector_style)
+}
+
 // `lit_gap` is a gap to point out.
 pub fn draw(edit frame: Frame, shown: Round, lit_gap: Gap?) {
   scene = Scene { fair: shown.level.fair, beat: shown.beat, scale: Scale.of(frame) }
@@ -182,7 +202,7 @@ pub fn draw(edit frame: Frame, shown: Round, lit_gap: Gap?) {
   scene.draw_arrows(edit frame)
   for gap in shown.level.fair.gaps { scene.draw_gap(edit frame, gap, gap == lit_gap) }
   scene.draw_riders(edit frame, shown.level.riders, shown.paid_at)
-  scene.put_on_deck(edit frame, shown.spot, "@", collector_style)
+  scene.draw_collector(edit frame, shown)
 
   // In a small window, someone can share the gap's cell. Once the rides stop, they'd hide it for
   // good.

@@ -75,9 +75,11 @@ fn rides(shown: Round) {
 fn legend() {
   ui.styled_text([
     Run { text: "@", style: picture.collector_style },
-    Run { text: " you   ", style: muted },
+    Run { text: " you  ", style: muted },
     Run { text: "$", style: picture.rider_style },
-    Run { text: " fare   ", style: muted },
+    Run { text: " fare  ", style: muted },
+    Run { text: "&", style: picture.collector_style },
+    Run { text: " both  ", style: muted },
     Run { text: "◇", style: picture.gap_style },
     Run { text: " gap", style: muted },
   ])

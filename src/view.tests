@@ -237,6 +237,7 @@ test "nothing in the sidebar is cut off in the smallest window" {
   var player = Player.new()
   player.app = App.new(u32.max_value(), :gladiators)
   player.session.resize((min_columns, min_rows))
+  expect player.screen().contains("@ you  $ fare  & both  ◇ gap")
   expect not player.screen().contains("…") and player.screen().contains("q quit")
   player.press("i")
   player.wait_for_end()
@@ -384,7 +385,7 @@ test "the screen follows the old hand while the player watches" {
 
 test "the sidebar ends with the keys that are of use" {
   (situation, help) = each(
-    (Situation.riding, "@ you $ fare ◇ gap ↑ in ↓ out Space stay p pause r restart q quit"),
+    (Situation.riding, "@ you $ fare & both ◇ gap ↑ in ↓ out Space stay p pause r restart q quit"),
     (Situation.reporting, "v watch the old hand do it n next tune r try again q quit"),
     (Situation.watching, "v back to your report r try again q quit"),
   )
@@ -492,4 +493,7 @@ test "the picture beside the report shows an unpaid rider in the collector's cel
   expect player.screen().contains("Fares  14 of 32")
   drawn = player.strip(0, 49).join("\n")
   expect (drawn.count("$"), drawn.count("&"), drawn.count("@")) == (17, 1, 0)
+  expect player.frame().runs().any(line => {
+    line.any(run => run.text == "&" and run.style == picture.collector_style)
+  })
 }
