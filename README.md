@@ -19,7 +19,7 @@ You are `@`. A `$` is a rider who hasn't paid, an `o` is one who has, and a `◇
 | ↓, `s` or `o` | Step outward at the next gap |
 | Space | Stay on this ring after all |
 | `p`, `r`, `q` | Pause, restart the level, quit |
-| `v` | After a round, watch the old hand |
+| `v` | After a round, watch the old hand. `p` pauses it, and `p` or a steering key lets it go on |
 | `n` or Enter | After a round, go on to the next tune |
 
 The riders on your own ring travel with you, so you have to meet them from the ring next door. Leave too early and you'll have to come back for someone. Leave too late and you'll wait for another gap. There are six tunes, and each has more riders and less time to spare.
@@ -35,7 +35,7 @@ The riders on your own ring travel with you, so you have to meet them from the r
 - A round lasts until the tune ends or everyone has paid, and after that neither a beat nor a lean changes it. Only a beat can move you or take a fare.
 - The time lost at each crossing is exactly the waits before your steps through it, with any wait that the tune cuts short. A wait begins when you asked for the step, or at your last fare or step if that's earlier, so all the time that you lean for a step that you take is charged, fares or not. Asking again for the same way changes nothing, and any other steering withdraws your asking. No beat is blamed twice. The crossing that's picked as the worst has the largest total, and in a tie it's the one that you waited for first.
 - A pause holds the round, and without one each beat plays it on. A restart gives the same level from its start, with nobody paid and no time lost. You can only go on to the next tune after a round, and the tunes come in order.
-- The old hand only plays after your round, on the same level, and ends with every fare. Watching leaves your round and its waits as they were.
+- The old hand only plays after your round, on the same level, and always starts from the beginning, running. A pause holds it, and however it's paused, it keeps to the level's route and ends with every fare. Watching leaves your round and its waits as they were.
 
 The proofs stop at the game's state: they don't cover what's drawn, or which key does what. They're also about calls that return, so they don't rule out a panic. An index or a sum that isn't proved safe is checked at run time.
 

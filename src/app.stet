@@ -5,7 +5,7 @@ import ./fair { Way }
 import ./round { Round, is_on_route }
 
 // A round begins paused, so that the player can look the fair over. `demonstration` is the
-// level's own route being played.
+// level's own route being played, and a pause holds that too.
 pub type App {
   pub readonly seed: u32,
   pub readonly tune: Tune,
@@ -65,18 +65,17 @@ pub fn App.tick(edit self) {
     @round.leaned == old @round.leaned + @round.beat - old @round.beat
   }
 
-  // The old hand plays on to the end.
+  // The old hand plays on to the end, except in a pause.
   claim if old @demonstration is some(before) {
-    @demonstration is some(shown) and (before.is_over() or shown.beat == before.beat + 1)
+    is_still = @is_paused or before.is_over()
+    @demonstration is some(shown)
+      and if is_still { identical(shown, before) } else { shown.beat == before.beat + 1 }
   } else {
     @demonstration is none
   }
 
-  if edit @demonstration is some(shown) {
-    shown.follow_route()
-  } else if not @is_paused {
-    @round.tick()
-  }
+  if @is_paused { return }
+  if edit @demonstration is some(shown) { shown.follow_route() } else { @round.tick() }
 }
 
 // The round that's on the screen.
@@ -86,18 +85,22 @@ pub fn App.shown(self) -> read Round {
 
 // The route is only given away once the player has had their go.
 pub fn App.toggle_demonstration(edit self) {
-  claim identical(self, App { ..old self, demonstration: @demonstration })
+  claim identical(self, App { ..old self, demonstration: @demonstration, is_paused: @is_paused })
   claim (@demonstration is not none) == (@round.is_over() and old @demonstration is none)
   claim if @demonstration is some(shown) { shown.beat == 0 and shown.fares() == 0 }
 
-  @demonstration = if @round.is_over() and @demonstration is none {
-    Round.new(@round.level)
+  // Every watching starts running, and no other pause is ended.
+  claim @is_paused == (old @is_paused and @demonstration is none)
+
+  if @round.is_over() and @demonstration is none {
+    @demonstration = Round.new(@round.level)
+    @is_paused = false
   } else {
-    none
+    @demonstration = none
   }
 }
 
-// Steering also starts the organ.
+// Steering also starts the organ. That's all that it does to the old hand.
 pub fn App.steer(edit self, way: Way?) {
   claim not @is_paused and identical(@demonstration, old @demonstration)
   claim @round.beat == old @round.beat and @round.spot == old @round.spot

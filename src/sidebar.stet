@@ -25,8 +25,9 @@ pub fn show(state: App) {
   if state.demonstration is some(shown) {
     rides(shown)
     ui.label("")
-    ui.text(commentary(shown))
+    ui.text(commentary(shown, state.is_paused))
     ui.spacer()
+    keys("p pause")
     keys("v back to your report")
     keys("r try again   q quit")
   } else if state.round.is_over() {
@@ -97,8 +98,11 @@ fn advice(state: App) -> Text {
   }
 }
 
-fn commentary(shown: Round) -> Text {
-  if not shown.is_over() { return "Watch the old hand." }
+fn commentary(shown: Round, is_paused: Bool) -> Text {
+  if not shown.is_over() {
+    return if is_paused { "Paused." } else { "Watch the old hand." }
+  }
+
   "The old hand took every fare, with {seconds(shown.level.beats() - shown.beat)} to spare."
 }
 

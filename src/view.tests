@@ -57,6 +57,10 @@ fn Player.wait_for_end(edit self) {
   while not @app.round.is_over() { @app.tick() }
 }
 
+fn Player.watch_to_end(edit self) {
+  for _ in 0..@app.round.level.beats() { @app.tick() }
+}
+
 // Presses the keys when the organ shows this many tenths of a second.
 fn Player.press_at(edit self, tenths: Size, keys: Str) {
   for _ in 0..@app.shown().level.beats() - @app.shown().beat - tenths { @app.tick() }
@@ -98,7 +102,7 @@ test "a key steps the collector back out" {
   expect player.app.round.spot.ring == :gallopers
 }
 
-type Situation = not_begun | riding | leaning | paused | reporting | watching
+type Situation = not_begun | riding | leaning | paused | reporting | watching | studying
 
 // After the start, the collector is on the second ring, which has a way in and a way out.
 fn app_in(situation: Situation) -> App {
@@ -108,11 +112,12 @@ fn app_in(situation: Situation) -> App {
   while app.round.spot.ring == :gallopers { app.tick() }
   if situation is :leaning { app.steer(:inward) }
   if situation is :paused { app.set_paused(true) }
-  if situation is :reporting | :watching {
+  if situation is :reporting | :watching | :studying {
     while not app.round.is_over() { app.tick() }
   }
 
-  if situation is :watching { app.toggle_demonstration() }
+  if situation is :watching | :studying { app.toggle_demonstration() }
+  if situation is :studying { app.set_paused(true) }
   app
 }
 
@@ -241,6 +246,9 @@ test "nothing in the sidebar is cut off in the smallest window" {
   expect not player.screen().contains("…") and player.screen().contains("q quit")
   player.press("i")
   player.wait_for_end()
+  expect not player.screen().contains("…") and player.screen().contains("q quit")
+  player.press("v")
+  player.watch_to_end()
   expect not player.screen().contains("…") and player.screen().contains("q quit")
 }
 
@@ -387,7 +395,8 @@ test "the sidebar ends with the keys that are of use" {
   (situation, help) = each(
     (Situation.riding, "@ you $ fare & both ◇ gap ↑ in ↓ out Space stay p pause r restart q quit"),
     (Situation.reporting, "v watch the old hand do it n next tune r try again q quit"),
-    (Situation.watching, "v back to your report r try again q quit"),
+    (Situation.watching, "p pause v back to your report r try again q quit"),
+    (Situation.studying, "p pause v back to your report r try again q quit"),
   )
 
   var player = Player { app: app_in(situation), session: ui.Session.new((80, 24)) }
@@ -496,4 +505,52 @@ test "the picture beside the report shows an unpaid rider in the collector's cel
   expect player.frame().runs().any(line => {
     line.any(run => run.text == "&" and run.style == picture.collector_style)
   })
+}
+
+test "p holds the old hand, and another p or any steering key lets it go on" {
+  var player = Player.new(4, :galop)
+  player.press_at(350, " ")
+  player.wait_for_end()
+  report = player.screen()
+  player.press("pv")
+  player.wait(20)
+  expect player.words().contains("Organ 33.0 s") and player.words().contains("Watch the old hand.")
+  player.press("p")
+  held = player.screen()
+  player.wait(20)
+  expect player.screen() == held and held.contains("Organ  33.0 s") and held.contains("Paused.")
+  expect not held.contains("Watch the old hand.")
+  player.press(each(down, up, " ", "p"))
+  expect player.words().contains("Watch the old hand.")
+  player.watch_to_end()
+  expect player.words().contains("The old hand took every fare, with 1.0 s to spare.")
+  player.press("v")
+  expect player.screen() == report
+}
+
+test "a watching starts from the beginning and running, even if the last one was left paused" {
+  var player = Player { app: app_in(:watching), session: ui.Session.new((80, 24)) }
+  beginning = player.screen()
+  player.wait(3)
+  player.press("pvv")
+  expect player.screen() == beginning
+  player.wait(1)
+  expect player.app.shown().beat == 1
+}
+
+test "the old hand's closing line stays, whatever p does" {
+  var player = Player { app: app_in(:watching), session: ui.Session.new((80, 24)) }
+  player.watch_to_end()
+  ending = player.screen()
+  player.press(each("p", "pp"))
+  expect player.screen() == ending and player.words().contains("The old hand took every fare")
+}
+
+test "a window that's too small pauses the old hand" {
+  var player = Player { app: app_in(:watching), session: ui.Session.new((75, 24)) }
+  _ = player.screen()
+  player.wait(2)
+  player.session.resize((80, 24))
+  player.wait(2)
+  expect player.app.shown().beat == 0 and player.words().contains("Paused.")
 }
