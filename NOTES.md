@@ -4,7 +4,6 @@
 SPEC.md is silent on these, so each is a decision that the owner may want to change.
 
 - **Is a pending lean charged when the last fare comes on the tune's very last beat?** Yes. That round didn't end early, so the tune cut the wait short. One beat sooner, it would cost nothing.
-- **Should capitals work as keys?** They don't, so with Caps Lock on no letter does anything, not even Q.
 
 ## Rules that must always hold
 1. I only ever step to the next ring, straight through a gap. The rides do all my other traveling.

@@ -22,6 +22,8 @@ You are `@`. A `$` is a rider who hasn't paid, an `o` is one who has, and a `◇
 | `v` | After a round, watch the old hand. `p` pauses it, and `p` or a steering key lets it go on |
 | `n` or Enter | After a round, go on to the next tune |
 
+A capital does the same as its small letter.
+
 The riders on your own ring travel with you, so you have to meet them from the ring next door. Leave too early and you'll have to come back for someone. Leave too late and you'll wait for another gap. There are six tunes, and each has more riders and less time to spare.
 
 ## What's proved
@@ -44,7 +46,8 @@ The proofs stop at the game's state: they don't cover what's drawn, or which key
 - That a designed level is a good one: it seats its whole crowd, and its tune has the right time to spare. This is tested on generated fairs, and on some that are known to be hard. It isn't certain for every fair, since the designer would leave out a rider if even its longest routes never met them all.
 - The picture. It's read back at four sizes and compared with where you, the riders and the gaps really are. The arrows, railings and stripes are checked at one size each. That every unpaid rider can be seen, except under the report's mark, is tested on generated fairs, plays and windows.
 - The sidebar and the report, which are compared with the round as it's played.
-- The keys. Every printable key, the arrows and Enter are tried before, during and after a round.
+- The keys. Every printable key, the arrows and Enter are tried before, during and after a round, and while the old hand plays or is paused.
+- Freedom from panics. The tests play generated fairs, keys and window sizes, and fail at any panic.
 - The options, the length of a beat, and the pause in a window that's too small.
 
 ## The code

@@ -14,7 +14,7 @@ const plain = Style { color: :numbered(252), background: picture.night }
 
 // This runs again after every key or timer, so the state only changes inside a handler.
 pub fn show(edit app: App) {
-  if ui.is_pressed(:char('q')) { ui.quit() }
+  if is_pressed(:char('q')) { ui.quit() }
   ui.with_size((columns, rows) => {
     is_beat = ui.every("beat", fair.beat_length)
     if columns < min_columns or rows < min_rows {
@@ -34,14 +34,19 @@ pub fn show(edit app: App) {
 fn handle_keys(edit app: App) {
   if is_any_pressed([:up, :char('w'), :char('i')]) { app.steer(:inward) }
   if is_any_pressed([:down, :char('s'), :char('o')]) { app.steer(:outward) }
-  if ui.is_pressed(:char(' ')) { app.steer(none) }
-  if ui.is_pressed(:char('p')) { app.set_paused(not app.is_paused) }
-  if ui.is_pressed(:char('r')) { app.retry() }
-  if ui.is_pressed(:char('v')) { app.toggle_demonstration() }
+  if is_pressed(:char(' ')) { app.steer(none) }
+  if is_pressed(:char('p')) { app.set_paused(not app.is_paused) }
+  if is_pressed(:char('r')) { app.retry() }
+  if is_pressed(:char('v')) { app.toggle_demonstration() }
   if is_any_pressed([:char('n'), :enter]) { app.next_tune() }
 }
 
-fn is_any_pressed(keys: [Key]) -> Bool { keys.any(key => ui.is_pressed(key)) }
+// A capital counts as its small letter, so that Caps Lock makes no difference.
+fn is_pressed(key: Key) -> Bool {
+  ui.is_pressed(key) or (key is :char(letter) and ui.is_pressed(:char(letter.upper_ascii())))
+}
+
+fn is_any_pressed(keys: [Key]) -> Bool { keys.any(key => is_pressed(key)) }
 
 fn draw(app: App) {
   ui.row(height: :fill, gap: 1, style: plain, () => {

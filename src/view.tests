@@ -156,8 +156,9 @@ test "every key does what the README says, and no other key does anything" {
     var player = Player { app: before, session: ui.Session.new((80, 24)) }
     _ = player.screen()
     player.press(key)
-    expect (key, summary(player.app)) == (key, summary(after_key(before, key)))
-    expect (key, player.session.has_quit()) == (key, key == "q")
+    small = if key.size == 1 { key.lower_ascii() } else { key }
+    expect (key, summary(player.app)) == (key, summary(after_key(before, small)))
+    expect (key, player.session.has_quit()) == (key, small == "q")
   }
 }
 
@@ -195,7 +196,7 @@ test "a window that's too small pauses the game, and can still be quit" {
   _ = player.screen()
   player.wait(3)
   expect player.app.round.beat == 0 and player.app.is_paused
-  player.press("q")
+  player.press(each("q", "Q"))
   expect player.session.has_quit()
 }
 
@@ -553,4 +554,17 @@ test "a window that's too small pauses the old hand" {
   player.session.resize((80, 24))
   player.wait(2)
   expect player.app.shown().beat == 0 and player.words().contains("Paused.")
+}
+
+test "the game can be played with Caps Lock on" {
+  var player = Player.new()
+  first_screen = player.screen()
+  player.press("W")
+  player.wait(1)
+  expect player.app.round.beat == 1 and player.words().contains("Stepping inward")
+  player.press("P")
+  player.wait(1)
+  expect player.app.round.beat == 1 and player.words().contains("Paused.")
+  player.press("R")
+  expect player.screen() == first_screen
 }
