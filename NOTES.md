@@ -1,9 +1,12 @@
 # Notes
 
 ## Open questions
-SPEC.md is silent on these, so each is a decision that the owner may want to change.
+SPEC.md and the tickets are silent on these, so each is a decision that the owner may want to change.
 
-- **Is a pending lean charged when the last fare comes on the tune's very last beat?** Yes. That round didn't end early, so the tune cut the wait short. One beat sooner, it would cost nothing.
+- **What if the book is deleted or replaced during a game?** The next round is compared with the file as it then stands. The game adds the bests that it has yet to save, and doesn't bring back the ones that were removed.
+- **What if a best that couldn't be saved ties with one that another game has saved since?** The saved one stays, though it's the younger, since a saved best is never lost.
+- **When does a game see another game's bests?** At its start, and whenever one of its own rounds ends. `b` and `y` don't read the file again.
+- **What if there's no home folder and no `--book`?** The game plays with an empty book, and every report says that it couldn't be saved.
 
 ## Rules that must always hold
 1. I only ever step to the next ring, straight through a gap. The rides do all my other traveling.
@@ -18,6 +21,10 @@ SPEC.md is silent on these, so each is a decision that the owner may want to cha
 10. However I pause the old hand, it takes the same route and every fare, and leaves my report alone.
 11. All the time that I spend leaning for a step that I then take is charged to its crossing, fares or not, and no beat is charged twice.
 12. I can see every rider who hasn't paid, except under the report's mark.
+13. Every best is a round that I played myself from start to end, and watching it gives the same steps, fares and time to spare.
+14. A saved best is never lost or made worse, even by a crash or a second game.
+15. Reading the book or watching my best changes neither the book nor my round and its report.
+16. A book that's unreadable or damaged is never overwritten.
 
 ## Other rules
 The owner has settled these:
@@ -37,14 +44,23 @@ The rest:
 - The designer looks for a route of up to a minute that meets the whole crowd. If it finds none, it tries two minutes, and then four. Only then does it leave a rider out.
 - The organ's bar turns red for the last five seconds.
 - A rider who has just paid is a `*` for six beats.
-- The last fare ends a round early, and a lean that's still pending then costs nothing.
+- The last fare ends a round early, and a lean that's still pending then costs nothing. But a last fare on the tune's very last beat doesn't end it early, so that lean is charged.
 - A wait ends at the step. It begins when you asked for that step, or at your last fare or step (or else the start of the round) if that's earlier. Paused time and the step's own beat never count. Waits are added up for each gap, and a gap is what SPEC.md calls a crossing.
 - Asking again for the way that you're already leaning changes nothing. Space or the opposite key withdraws your asking, and it no longer counts.
 - If the tune ends while you're leaning, that wait is charged by the same rule, to the gap that you were heading for. If you weren't, it's charged to none.
 - If two crossings cost the same, the report names the one that you waited for first.
 - You can go on to the next tune whether or not you took every fare. After the sixth comes the first tune of the next fair.
 - Where two things share a cell, the collector hides a rider who has paid, and anyone hides a gap. But the report's mark hides whoever stopped in its cell.
-- While you watch, `p` holds the old hand and the organ. Another `p` or any steering key lets it go on, and no key steers it. `v`, `r`, `n` and `q` work during the pause.
-- Every watching starts from the beginning, and running. Once the old hand has finished, its closing line stays, whatever `p` does.
-- A window that's too small pauses the round, or the old hand.
-- Nothing is saved, and the organ makes no sound.
+- While you watch, `p` holds the old hand, or your best, and the organ. Another `p` or any steering key lets it go on, and no key steers it. `v`, `y`, `b`, `r`, `n` and `q` work during the pause.
+- Every watching starts from the beginning, and running. Once it has finished, its closing line stays, whatever `p` does.
+- A window that's too small pauses whatever is playing, and takes no key but `q`.
+- The organ makes no sound.
+
+The book:
+- The report adds "A new best!" if its round became the best, as a first one does. It adds "The book couldn't be saved." whenever the save fails, best or not.
+- A save fails if another game holds the book for more than two seconds, or if the book has become unreadable or damaged. If it can't be read, the round is compared with the book as this game last knew it.
+- An empty file is a damaged book. The game makes its usual folder at the first save, but makes no folder for `--book`.
+- Watching your best shows your leans too, including those that you withdrew.
+- The page fills the window. ← and → stop at the lowest and highest of the book's fairs and the present one. Closing it leaves the game paused.
+- Choosing a tune on the page always sets it up afresh, even the one that you're playing.
+- The evening's total adds up the fares of the fair's bests. Once all six are won, it reads like `Evening: 122 fares, 60.0 s to spare`.
