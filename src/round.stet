@@ -5,7 +5,8 @@ import ./waits { Beat, Waits }
 
 // `lean` is the way that the player has asked to step. It's kept until a gap comes, so that a step
 // doesn't depend on hitting one beat, and `leaned` is how many beats ago they asked. `paid_at` has
-// the beat at which each of the level's riders paid, if they have.
+// the beat at which each of the level's riders paid, if they have. `leans` has the lean that each
+// beat so far was played with.
 pub type Round {
   pub readonly level: Level,
   pub readonly beat: Size = 0,
@@ -14,6 +15,7 @@ pub type Round {
   pub readonly leaned: Size = 0,
   pub readonly paid_at: List<Size?>,
   pub readonly waits: Waits = Waits.new(),
+  pub readonly leans: List<Way?> = [],
 }
   claim @paid_at.size == @level.riders.size
   claim @beat <= @level.beats()
@@ -151,6 +153,7 @@ pub fn Round.tick(edit self) {
   if @is_over() { return }
   crossing = if @lean is some(way) { @level.fair.gap_beside(@spot, way) } else { none }
   @spot = @level.fair.next_spot(@spot, @lean)
+  @leans.push(@lean)
   @beat += 1
   if crossing is not none { @lean = none }
 

@@ -1,6 +1,7 @@
 // A small fair for tests, whose timings can be worked out by hand.
 import ./fair { Fair, Gap, Seat, Spot, Way }
 import ./level { Level }
+import ./round { Round }
 
 // The collector starts at the top of the gallopers, which turn counterclockwise by 5 a beat. So the
 // gap at 9 o'clock, which begins at bearing 1114, is beside them from beat 66.
@@ -25,4 +26,19 @@ pub fn level_of(candidates: [Seat], beats: Size = 300, step_beat: Size = 66) -> 
   route: List<Way?> =
     List.filled_by(beats, beat => if beat == step_beat { some(Way.inward) } else { none })
   Level.new(grounds, start, route, candidates)
+}
+
+// A key, and then a ride of this many beats.
+pub data Move { way: Way?, beats: u8 }
+
+// Makes these moves, and then lets the round end.
+pub fn finished_round(chosen: Level, moves: [Move]) -> Round {
+  var played = Round.new(chosen)
+  for move in moves {
+    played.lean_toward(move.way)
+    for _ in 0..move.beats { played.tick() }
+  }
+
+  while not played.is_over() { played.tick() }
+  played
 }

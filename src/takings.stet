@@ -1,0 +1,57 @@
+// What the book keeps of a finished round: its score, and enough to play it again.
+import ./fair { Way }
+import ./round { Round }
+
+// `spare_beats` is how much of the tune was left. `changes` is far shorter than a lean for each
+// beat, which keeps a large book quick to read and save.
+pub type Takings {
+  pub readonly fares: Size,
+  pub readonly riders: Size,
+  pub readonly spare_beats: Size,
+  changes: List<LeanChange>,
+}
+
+// The collector leaned this way from this beat until the next change.
+data LeanChange { beat: Size, lean: Way? }
+
+fn lean_at(changes: [LeanChange], beat: Size) -> Way? {
+  change = try changes.last_where(each => each.beat <= beat)
+  change.lean
+}
+
+pub fn Takings.of(played: Round) -> Takings {
+  // An abandoned round has no takings.
+  proved require played.is_over()
+
+  claim result.fares == played.fares() and result.riders == played.level.riders.size
+  claim result.spare_beats == played.level.beats() - played.beat
+  claim result.is_won() == played.has_every_fare()
+
+  var changes = List<LeanChange>()
+  for beat, lean in played.leans {
+    if lean != lean_at(changes, beat) { changes.push(LeanChange { beat, lean }) }
+  }
+
+  Takings {
+    fares: played.fares(),
+    riders: played.level.riders.size,
+    spare_beats: played.level.beats() - played.beat,
+    changes,
+  }
+}
+
+pub fn Takings.is_won(self) -> Bool { @fares == @riders }
+
+pub fn Takings.is_better_than(self, other: Takings) -> Bool {
+  // More fares is better, then more time to spare.
+  claim result
+    == (@fares > other.fares or (@fares == other.fares and @spare_beats > other.spare_beats))
+
+  (@fares, @spare_beats) > (other.fares, other.spare_beats)
+}
+
+// Plays one beat of `shown` as the player did.
+pub fn Takings.replay_beat(self, edit shown: Round) {
+  shown.lean_toward(lean_at(@changes, shown.beat))
+  shown.tick()
+}
