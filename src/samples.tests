@@ -2,6 +2,7 @@
 import ./fair { Fair, Gap, Seat, Spot, Way }
 import ./level { Level }
 import ./round { Round }
+import ./takings { Takings }
 
 // The collector starts at the top of the gallopers, which turn counterclockwise by 5 a beat. So the
 // gap at 9 o'clock, which begins at bearing 1114, is beside them from beat 66.
@@ -41,4 +42,15 @@ pub fn finished_round(chosen: Level, moves: [Move]) -> Round {
 
   while not played.is_over() { played.tick() }
   played
+}
+
+// A round of the small fair with no step, which takes one fare of two.
+pub fn lost_round() -> Takings {
+  Takings.of(finished_round(level_of([near_rider, far_rider]), []))
+}
+
+// A win, which has more time to spare the longer its tune is.
+pub fn won_round(beats: Size = 300, asked_at: u8 = 0) -> Takings {
+  moves = [Move { way: none, beats: asked_at }, Move { way: :inward, beats: 0 }]
+  Takings.of(finished_round(level_of([near_rider, far_rider], beats), moves))
 }

@@ -1,0 +1,53 @@
+// The takings book: the player's best round at each tune of each fair.
+import ./designer { Tune }
+import ./takings { Takings }
+
+// `last_fair` is that of the last finished round, best or not.
+pub type Book {
+  pub readonly bests: Map<(u32, Tune), Takings> = Map(),
+  pub readonly last_fair: u32? = none,
+}
+  // This holds for whatever is done to a book, including by methods that are added later.
+  claim every pub method { keeps_every_best(old self, self) }
+
+// Whether each best of `before` is still in `after`, unless a better round has taken its place.
+pub spec fn keeps_every_best(before: Book, after: Book) -> Bool {
+  every key, best in before.bests {
+    after.bests.get(key) is some(now)
+      and (now == best or (now.fares, now.spare_beats) > (best.fares, best.spare_beats))
+  }
+}
+
+pub fn Book.new() -> Book { Book {} }
+
+pub fn Book.best(self, seed: u32, tune: Tune) -> read Takings? { @bests.get((seed, tune)) }
+
+// Returns whether the round became the best.
+pub fn Book.enter(edit self, seed: u32, tune: Tune, round: Takings) -> Bool {
+  // A first round is a best, and a tie keeps the older one.
+  claim result == ((old self).best(seed, tune) is not some(best) or round.is_better_than(best))
+  claim @best(seed, tune) == if result { some(round) } else { (old self).best(seed, tune) }
+  claim every other: (u32, Tune) {
+    other == (seed, tune) or @bests.get(other) == (old @bests).get(other)
+  }
+
+  claim @last_fair == seed
+
+  @last_fair = seed
+  if @best(seed, tune) is some(best) and not round.is_better_than(best) { return false }
+  @bests[(seed, tune)] = round
+  true
+}
+
+// Enters each of another book's bests.
+pub fn Book.enter_all(edit self, other: Book) {
+  claim every key, best in other.bests {
+    @bests.get(key) is some(now) and not best.is_better_than(now)
+  }
+
+  claim every key, best in @bests {
+    (old @bests).get(key) == best or other.bests.get(key) == best
+  }
+
+  for (seed, tune), best in other.bests { _ = @enter(seed, tune, best) }
+}
