@@ -1,4 +1,5 @@
 // The takings book: the player's best round at each tune of each fair.
+import bytes { Bytes }
 import ./designer { Tune }
 import ./takings { Takings }
 
@@ -9,6 +10,8 @@ pub type Book {
 }
   // This holds for whatever is done to a book, including by methods that are added later.
   claim every pub method { keeps_every_best(old self, self) }
+
+pub Book is Bytes { is_saved = true }
 
 // Whether each best of `before` is still in `after`, unless a better round has taken its place.
 pub spec fn keeps_every_best(before: Book, after: Book) -> Bool {
@@ -39,7 +42,7 @@ pub fn Book.enter(edit self, seed: u32, tune: Tune, round: Takings) -> Bool {
   true
 }
 
-// Enters each of another book's bests.
+// Enters each of a later book's bests, and takes its last fair.
 pub fn Book.enter_all(edit self, other: Book) {
   claim every key, best in other.bests {
     @bests.get(key) is some(now) and not best.is_better_than(now)
@@ -50,4 +53,5 @@ pub fn Book.enter_all(edit self, other: Book) {
   }
 
   for (seed, tune), best in other.bests { _ = @enter(seed, tune, best) }
+  @last_fair = other.last_fair else @last_fair
 }

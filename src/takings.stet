@@ -1,4 +1,5 @@
 // What the book keeps of a finished round: its score, and enough to play it again.
+import bytes { Bytes }
 import ./fair { Way }
 import ./round { Round }
 
@@ -10,6 +11,8 @@ pub type Takings {
   pub readonly spare_beats: Size,
   changes: List<LeanChange>,
 }
+
+pub Takings is Bytes
 
 // The collector leaned this way from this beat until the next change.
 data LeanChange { beat: Size, lean: Way? }

@@ -1,0 +1,100 @@
+// Keeps the book in its file, which other games may share. No other module touches a file.
+import bytes
+import crc
+import io
+import ./book { Book, keeps_every_best }
+import ./designer { Tune }
+import ./takings { Takings }
+
+// The screen stands still while a save waits for another game's, so it can't wait for long.
+const longest_wait = 2s
+
+// The game's own folder is made at the first save. A user who has no home has nowhere for one.
+pub type Place = file(Path) | own_folder(Path) | nowhere
+
+pub fn Place.path(self) -> Path? {
+  match self {
+    :file(path) => path
+    :own_folder(folder) => some("{folder}/book")
+    :nowhere => none
+  }
+}
+
+// `book` is the file as it was last read, with this game's `unsaved` bests entered. It's frozen
+// because the game's whole state is copied at every beat.
+pub type Shelf { place: Place, pub readonly book: Frozen<Book>, unsaved: Book = Book.new() }
+
+// What came of entering a round.
+pub data Entry { is_new_best: Bool, is_saved: Bool }
+
+pub data Damaged {}
+
+pub fn Shelf.open(take place: Place) -> Shelf {
+  claim never uses files except [files.read]
+
+  Shelf { book: Frozen.of(read_book(place)), place }
+}
+
+// Compares a round with the book as it stands, and saves it along with any unsaved bests.
+pub fn Shelf.enter(edit self, seed: u32, tune: Tune, round: Takings) -> Entry {
+  claim @book.best(seed, tune) is some(best) and not round.is_better_than(best)
+  claim if result.is_new_best { @book.best(seed, tune) == round }
+
+  // A book that can't be saved can often still be read.
+  var standing = read_book(@place) catch _ { copy @book.value }
+  var additions = copy @unsaved
+  _ = additions.enter(seed, tune, round)
+  is_saved = save(@place, additions, edit standing)
+
+  standing.enter_all(@unsaved)
+  is_new_best = standing.enter(seed, tune, round)
+  @book = Frozen.of(standing)
+  if is_saved { @unsaved = Book.new() } else if is_new_best { @unsaved = additions }
+  Entry { is_new_best, is_saved }
+}
+
+// Returns whether the additions were saved. If it gets its turn at the file, it sets `found` to
+// what that held.
+fn save(place: Place, additions: Book, edit found: Book) -> Bool {
+  claim never uses files except [files.read, io.make_private_folders, io.update]
+  claim if result { io.update returned _ }
+
+  path = place.path() else return false
+
+  // A signal that comes as the round ends mustn't cancel its save.
+  as_cleanup(() => {
+    if place is :own_folder(folder) and not io.exists(folder) { io.make_private_folders(folder) }
+    io.update(path, wait: longest_wait, contents => {
+      found = if contents is some(saved) { decode(saved) else fail Damaged {} } else { Book.new() }
+      encode_with(found, additions)
+    })
+  }) catch _ {
+    return false
+  }
+
+  true
+}
+
+fn read_book(place: Place) -> Book {
+  path = place.path() else return Book.new()
+  contents = io.read(path) catch io.Error { reason: :missing, .. } { return Book.new() }
+  decode(contents) else fail Damaged {}
+}
+
+// The file is a checksum of four bytes, and then the book.
+fn encode_with(found: Book, additions: Book) -> List<u8> {
+  // What's written can be read back, and has lost none of the bests that it replaces.
+  claim decode(result) is some(written) and keeps_every_best(found, written)
+
+  var whole = copy found
+  whole.enter_all(additions)
+  body = bytes.encode(whole)
+  concat([crc.crc32(0, body).be_bytes(), body])
+}
+
+fn decode(contents: [u8]) -> Book? {
+  checksum = try contents.be32(0)
+  body = contents[4..]
+  if crc.crc32(0, body) != checksum { return none }
+  bytes.try_decode<Book>(body)
+}
