@@ -3,15 +3,20 @@
 import ./designer { Tune }
 import ./fair { Way }
 import ./round { Round, is_on_route }
+import ./shelf { Entry, Shelf }
+import ./takings { Takings }
 
 // A round begins paused, so that the player can look the fair over. `demonstration` is the
-// level's own route being played, and a pause holds that too.
+// level's own route being played, and a pause holds that too. `entry` is what came of entering the
+// finished round in the book.
 pub type App {
   pub readonly seed: u32,
   pub readonly tune: Tune,
   pub readonly round: Round,
   pub readonly is_paused: Bool = true,
   pub readonly demonstration: Round? = none,
+  pub readonly shelf: Shelf,
+  pub readonly entry: Entry? = none,
 }
   // The level is always the one that the fair's and the tune's numbers give.
   claim @round.level == designer.design(@seed, @tune)
@@ -26,8 +31,11 @@ pub type App {
 
   // A finished round, and so its report, is kept until the player asks for another.
   claim every pub method except [retry, next_tune] {
-    if (old @round).is_over() { identical(@round, old @round) }
+    if (old @round).is_over() { identical(@round, old @round) and @entry == old @entry }
   }
+
+  // The book changes only as the player's own round ends.
+  claim every pub method except [tick] { identical(@shelf, old @shelf) }
 
   claim every pub method except [next_tune] { @seed == old @seed and @tune == old @tune }
 
@@ -37,6 +45,7 @@ spec fn is_ready(app: App, seed: u32, tune: Tune) -> Bool {
   (app.seed, app.tune) == (seed, tune)
     and app.is_paused
     and app.demonstration is none
+    and app.entry is none
     and (round.beat, round.spot) == (0, round.level.start)
     and round.lean is none
     and round.paid_at.all(beat => beat is none)
@@ -44,10 +53,10 @@ spec fn is_ready(app: App, seed: u32, tune: Tune) -> Bool {
     and round.waits.idle == 0
 }
 
-pub fn App.new(seed: u32, tune: Tune) -> App {
-  claim is_ready(result, seed, tune)
+pub fn App.new(seed: u32, tune: Tune, take kept: Shelf) -> App {
+  claim is_ready(result, seed, tune) and identical(result.shelf, kept)
 
-  App { seed, tune, round: Round.new(designer.design(seed, tune)) }
+  App { seed, tune, round: Round.new(designer.design(seed, tune)), shelf: kept }
 }
 
 pub fn App.tick(edit self) {
@@ -74,9 +83,25 @@ pub fn App.tick(edit self) {
     @demonstration is none
   }
 
+  // The player's round is entered on the beat that ends it, and nothing else ever is.
+  claim if @round.is_over() and not (old @round).is_over() {
+    Shelf.enter.calls.size == 1
+      and any Shelf.enter(_, seed, tune, entered) returned entry {
+        (seed, tune) == (@seed, @tune) and entered == Takings.of(@round) and @entry == entry
+      }
+  } else {
+    Shelf.enter never called and identical(@shelf, old @shelf)
+  }
+
   if @is_paused { return }
-  if edit @demonstration is some(shown) { shown.follow_route() } else { @round.tick() }
+  if edit @demonstration is some(shown) { return shown.follow_route() }
+  if @round.is_over() { return }
+  @round.tick()
+  if @round.is_over() { @entry = @shelf.enter(@seed, @tune, Takings.of(@round)) }
 }
+
+// The player's best at this level.
+pub fn App.best(self) -> read Takings? { @shelf.book.best(@seed, @tune) }
 
 // The round that's on the screen.
 pub fn App.shown(self) -> read Round {
@@ -128,6 +153,7 @@ pub fn App.retry(edit self) {
   @round = Round.new(@round.level)
   @is_paused = true
   @demonstration = none
+  @entry = none
 }
 
 // Goes on once the round is over. After the last tune, the program begins again at the next fair.
@@ -142,7 +168,7 @@ pub fn App.next_tune(edit self) {
 
   if not @round.is_over() { return }
   self = match Tune.all.get(Int(@tune) + 1) {
-    some(next) => App.new(@seed, next)
-    none => App.new(@seed +% 1, Tune.all[0])
+    some(next) => App.new(@seed, next, @shelf)
+    none => App.new(@seed +% 1, Tune.all[0], @shelf)
   }
 }

@@ -1,22 +1,27 @@
-// carousel [--fair NUMBER] [--tune NUMBER]
+// carousel [--fair NUMBER] [--tune NUMBER] [--book FILE]
 //
 // Runs the game on the terminal until the player quits.
 import cli
 import io
 import screen_io { ScreenIo }
+import settings
 import terminal
 import extra/term_ui as ui
 import ./app { App }
 import ./designer { Tune }
+import ./shelf { Place, Shelf }
 import ./view
 
 // Collect fares on six nested carousels before the band organ stops.
 data Options {
-  fair: u32?,            // the fair to visit, which decides every level (default: a random one)
+  fair: u32?,  // the fair to visit, which decides every level (default: a random one)
   tune: TuneNumber = 1,  // the tune to start at; later ones are harder
+  book: cli.File?,  // the book of your best rounds (default: in your folder for programs' state)
 }
 
-Options is cli.Cli { fair as "--fair NUMBER", tune as "--tune NUMBER" }
+Options is cli.Cli {
+  fair as "--fair NUMBER", tune as "--tune NUMBER", book as "--book FILE"
+}
 
 type TuneNumber = Int where 1 <= it <= 6
 
@@ -39,10 +44,23 @@ fn run_on_screen(edit app: App) -> ui.Ending {
   ending
 }
 
-fn main() -> u8 {
+fn place_of_book(chosen: cli.File?) -> Place {
+  if chosen is some(file) { return :file(file.path()) }
+  folder = settings.path("XDG_STATE_HOME/carousel")
+    else settings.path("LOCALAPPDATA/carousel")
+    else settings.path("HOME/.local/state/carousel")
+    else return :nowhere
+  :own_folder(folder)
+}
+
+pub fn main() -> u8 {
   options = cli.read<Options>("carousel") catch e { return cli.report(e) }
+  kept = Shelf.open(place_of_book(options.book)) catch e {
+    return io.report(1, "carousel: can't read the book: {e}")
+  }
+
   seed = options.fair else u32(Random.below(random_fairs))
-  var app = App.new(seed, Tune.all[options.tune - 1])
+  var app = App.new(seed, Tune.all[options.tune - 1], kept)
   ending = run_on_screen(edit app) catch e {
     return io.report(1, "carousel: can't use the terminal: {e}")
   }

@@ -27,7 +27,11 @@ pub type Shelf { place: Place, pub readonly book: Frozen<Book>, unsaved: Book = 
 // What came of entering a round.
 pub data Entry { is_new_best: Bool, is_saved: Bool }
 
-pub data Damaged {}
+pub data Damaged { path: Text }
+
+pub Damaged is Shown {
+  fn text(self) -> LogLine { "{@path}: it's damaged, or isn't a takings book" }
+}
 
 pub fn Shelf.open(take place: Place) -> Shelf {
   claim never uses files except [files.read]
@@ -65,7 +69,12 @@ fn save(place: Place, additions: Book, edit found: Book) -> Bool {
   as_cleanup(() => {
     if place is :own_folder(folder) and not io.exists(folder) { io.make_private_folders(folder) }
     io.update(path, wait: longest_wait, contents => {
-      found = if contents is some(saved) { decode(saved) else fail Damaged {} } else { Book.new() }
+      found = if contents is some(saved) {
+        decode(saved) else fail Damaged { path: path.display() }
+      } else {
+        Book.new()
+      }
+
       encode_with(found, additions)
     })
   }) catch _ {
@@ -78,7 +87,7 @@ fn save(place: Place, additions: Book, edit found: Book) -> Bool {
 fn read_book(place: Place) -> Book {
   path = place.path() else return Book.new()
   contents = io.read(path) catch io.Error { reason: :missing, .. } { return Book.new() }
-  decode(contents) else fail Damaged {}
+  decode(contents) else fail Damaged { path: path.display() }
 }
 
 // The file is a checksum of four bytes, and then the book.

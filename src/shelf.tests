@@ -40,7 +40,7 @@ test "a book that's damaged during a game isn't overwritten" {
   expect game.enter(4, :galop, lost_round()) == unsaved_other
   expect game.enter(4, :waves, lost_round()) == unsaved_best
   expect io.read_text("book") == damage
-  expect new_game() fails Damaged {}
+  expect new_game() fails Damaged { path: "book" }
 
   io.save("book", whole)
   expect game.enter(4, :galop, lost_round()) == saved_other and new_game().book.bests.size == 2

@@ -6,6 +6,8 @@ import ./designer { Tune }
 import ./fair { Ring }
 import ./picture
 import ./round { Round }
+import ./shelf { Entry }
+import ./takings { Takings }
 
 pub const width = 28
 
@@ -13,6 +15,7 @@ pub const width = 28
 const closing_beats = 50
 
 const heading = Style { color: picture.gold, bold: true }
+const alarm: Color = :numbered(203)
 const muted = Style { color: :numbered(245) }
 
 pub fn show(state: App) {
@@ -21,7 +24,7 @@ pub fn show(state: App) {
   ui.label(state.tune.title, style: Style { italic: true })
   ui.label("")
   scoreboard(state.shown())
-  ui.label("")
+  ui.label("Best   {score(state.best())}")
   if state.demonstration is some(shown) {
     rides(shown)
     ui.label("")
@@ -31,7 +34,7 @@ pub fn show(state: App) {
     keys("v back to your report")
     keys("r try again   q quit")
   } else if state.round.is_over() {
-    report(state.round)
+    report(state.round, state.entry)
     ui.spacer()
     keys("v watch the old hand do it")
     keys("n next tune")
@@ -51,13 +54,21 @@ fn keys(line: Str) { ui.label(line, style: muted) }
 
 fn seconds(beats: Int) -> Text { "{(fair.beat_length * beats).float_seconds().to_fixed(1)} s" }
 
+fn score(best: read Takings?) -> Text {
+  match best {
+    none => "none yet"
+    some(won) if won.is_won() => "all, {seconds(won.spare_beats)} to spare"
+    some(lost) => "{lost.fares} of {lost.riders}"
+  }
+}
+
 fn scoreboard(shown: Round) {
   beats_left = shown.level.beats() - shown.beat
   ui.label("Fares  {shown.fares()} of {shown.level.riders.size}", style: heading)
   ui.label("Organ  {seconds(beats_left)}")
 
   lit = (beats_left * width).ceil_div(shown.level.beats())
-  color: Color = if beats_left <= closing_beats { :numbered(203) } else { :numbered(120) }
+  color: Color = if beats_left <= closing_beats { alarm } else { :numbered(120) }
   ui.label("♪".repeat(lit) + "·".repeat(width - lit), style: Style { color })
 }
 
@@ -106,13 +117,20 @@ fn commentary(shown: Round, is_paused: Bool) -> Text {
   "The old hand took every fare, with {seconds(shown.level.beats() - shown.beat)} to spare."
 }
 
-fn report(shown: Round) {
+fn report(shown: Round, entry: Entry?) {
   ui.label(if shown.has_every_fare() { "Every fare!" } else { "The tune is over." }, style: heading)
   ui.text("You collected {shown.fares().with_noun("fare", "fares")}.")
+  if entry is some(entered) {
+    if entered.is_new_best { ui.label("A new best!", style: heading) }
+    if not entered.is_saved {
+      ui.label("The book couldn't be saved.", style: Style { color: alarm })
+    }
+  }
+
   ui.label("")
   worst = shown.waits.worst() else return ui.text("No time was lost waiting at a crossing.")
   ui.label("Most time lost waiting", style: heading)
-  ui.label("{seconds(worst.beats)} at the {worst.gap.hour} o'clock gap")
+  ui.text("{seconds(worst.beats)} at the {worst.gap.hour} o'clock gap")
   ui.text(
     "between the {worst.gap.railing.inner.title} and the {worst.gap.railing.outer.title}, marked ◆."
   )

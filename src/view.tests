@@ -1,12 +1,19 @@
+import system { FakeDisk }
 import ./designer { Tune }
 import ./fair { Ring, Seat, Way }
 import ./round { Round }
+import ./shelf { Shelf }
+
+with Fs, Disk, FileInfo, FileControl = FakeDisk.new()
+
+// All the games of a test share one book.
+fn new_app(seed: u32, tune: Tune) -> App { App.new(seed, tune, Shelf.open(:file("book"))) }
 
 // A Session runs the view with no terminal.
 type Player { app: App, session: ui.Session }
 
 fn Player.new(seed: u32 = 1, tune: Tune = :daisy_bell) -> Player {
-  var player = Player { app: App.new(seed, tune), session: ui.Session.new((80, 24)) }
+  var player = Player { app: new_app(seed, tune), session: ui.Session.new((80, 24)) }
   _ = player.screen()
   player
 }
@@ -106,7 +113,7 @@ type Situation = not_begun | riding | leaning | paused | reporting | watching | 
 
 // After the start, the collector is on the second ring, which has a way in and a way out.
 fn app_in(situation: Situation) -> App {
-  var app = App.new(1, :daisy_bell)
+  var app = new_app(1, :daisy_bell)
   if situation is :not_begun { return app }
   app.steer(:inward)
   while app.round.spot.ring == :gallopers { app.tick() }
@@ -241,7 +248,7 @@ test "n or Enter goes on once a tune is over, and after the last one to the next
 
 test "nothing in the sidebar is cut off in the smallest window" {
   var player = Player.new()
-  player.app = App.new(u32.max_value(), :gladiators)
+  player.app = new_app(u32.max_value(), :gladiators)
   player.session.resize((min_columns, min_rows))
   expect player.screen().contains("@ you  $ fare  & both  ◇ gap")
   expect not player.screen().contains("…") and player.screen().contains("q quit")
@@ -279,10 +286,8 @@ table Keystroke | bytes: Str {
 type Extent = Int where 0 <= it <= 100
 type Happening = press(Keystroke) | ride(u8) | resize(Extent, Extent)
 
-const first_app = App.new(1, :galop)
-
 test "whatever happens, the scoreboard is true" (happenings: List<Happening>) {
-  var player = Player { app: first_app, session: ui.Session.new((80, 24)) }
+  var player = Player { app: new_app(1, :galop), session: ui.Session.new((80, 24)) }
   for happening in happenings.first_items(20) {
     match happening {
       :press(key) => player.session.send_keys(key.bytes)
@@ -297,7 +302,7 @@ test "whatever happens, the scoreboard is true" (happenings: List<Happening>) {
 }
 
 test "a rider who stops next to the costliest crossing doesn't hide its mark" {
-  var player = Player { app: App.new(5, :galop), session: ui.Session.new((76, 22)) }
+  var player = Player { app: new_app(5, :galop), session: ui.Session.new((76, 22)) }
   while not player.app.round.is_over() {
     beat = player.app.round.beat
     if beat % 30 == 0 {
@@ -349,7 +354,7 @@ fn Player.expect_live(edit self, shown: Round) {
 }
 
 test "the screen follows the player's round, from the first beat to a win" {
-  var player = Player { app: App.new(each(1, 2, 3), :waves), session: ui.Session.new((80, 24)) }
+  var player = Player { app: new_app(each(1, 2, 3), :waves), session: ui.Session.new((80, 24)) }
   while not player.app.round.is_over() {
     player.app.steer(player.app.round.level.route[player.app.round.beat])
     round = player.app.round
@@ -369,7 +374,7 @@ test "the screen follows the player's round, from the first beat to a win" {
   player.expect_picture(copy player.app.round, worst.gap)
   (inner, outer) = (Ring.all[Int(worst.gap.railing)], Ring.all[Int(worst.gap.railing) + 1])
   expect player.words().contains(
-    "Every fare! You collected 18 fares. Most time lost waiting"
+    "Every fare! You collected 18 fares. A new best! Most time lost waiting"
       + " {worst.beats / 10}.{worst.beats % 10} s at the {worst.gap.hour} o'clock gap"
       + " between the {inner.title} and the {outer.title}, marked ◆."
   )
@@ -422,7 +427,7 @@ test "the game needs 76 by 22, and stays paused when the window grows back" {
 test "the report calls the gap at the top 12 o'clock" {
   // This fair has a gap at the start. The collector lets it go, and steps in when it's next beside
   // them.
-  var player = Player { app: App.new(4, :daisy_bell), session: ui.Session.new((80, 24)) }
+  var player = Player { app: new_app(4, :daisy_bell), session: ui.Session.new((80, 24)) }
   player.app.steer(none)
   for _ in 0..20 { player.app.tick() }
   while player.app.round.level.fair.gap_beside(player.app.round.spot, :inward)?.hour != 12 {
@@ -567,4 +572,68 @@ test "the game can be played with Caps Lock on" {
   expect player.app.round.beat == 1 and player.words().contains("Paused.")
   player.press("R")
   expect player.screen() == first_screen
+}
+
+// Plays a whole round from its start with one key.
+fn Player.play(edit self, key: Str) {
+  @press("r" + key)
+  @wait_for_end()
+}
+
+// Plays a whole round, stepping inward at each of these times.
+fn Player.play_inward_at(edit self, times: [Size]) {
+  @press("r ")
+  for tenths in times { @press_at(tenths, up) }
+  @wait_for_end()
+}
+
+fn Player.expect_best(edit self, best: Str, is_new: Bool) {
+  expect @sidebar()[7] == "Best   {best}"
+  expect @words().contains("A new best!") == is_new
+}
+
+test "a round with more fares is a new best, and a tie isn't" {
+  var player = Player.new(4, :galop)
+  player.expect_best("none yet", is_new: false)
+  player.play(" ")
+  player.expect_best("7 of 32", is_new: true)
+  player.play(up)
+  player.expect_best("14 of 32", is_new: true)
+  player.play(up)
+  player.expect_best("14 of 32", is_new: false)
+  player.play(" ")
+  player.expect_best("14 of 32", is_new: false)
+  expect player.words().contains("You collected 7 fares.")
+}
+
+test "of two wins, the best has more time to spare" {
+  var player = Player.new(4, :daisy_bell)
+  player.play_inward_at([550, 500, 400, 200, 150])
+  player.expect_best("all, 12.9 s to spare", is_new: true)
+  player.play_inward_at([550, 350, 300, 250, 100])
+  expect player.words().contains("Organ 7.6 s") and player.words().contains("Every fare!")
+  player.expect_best("all, 12.9 s to spare", is_new: false)
+  player.play_inward_at([550, 450, 350, 300, 200])
+  player.expect_best("all, 14.1 s to spare", is_new: true)
+}
+
+test "an abandoned round isn't entered, even on its last beat" {
+  var player = Player.new(4, :galop)
+  player.press(up)
+  player.press_at(1, "r")
+  player.wait(2)
+  player.expect_best("none yet", is_new: false)
+  expect Fs.files.is_empty()
+}
+
+test "a best that can't be saved still counts, and is saved with the next round" {
+  var player = Player.new(4, :galop)
+  Fs.free_bytes = 0
+  player.play(up)
+  expect player.words().contains("You collected 14 fares. A new best! The book couldn't be saved.")
+  Fs.free_bytes = 1_000_000
+  player.play(" ")
+  expect player.words().contains("You collected 7 fares. No time was lost")
+  player = Player.new(4, :galop)
+  player.expect_best("14 of 32", is_new: false)
 }

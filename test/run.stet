@@ -23,6 +23,8 @@ fn main() {
     rows: 24,
     columns: 80,
     input_permit: exec.any_input(),
+    // This keeps it from the user's own book. No round ends, so nothing is written there.
+    settings: [exec.EnvVar { name: "XDG_STATE_HOME", value: "/nonexistent" }],
   }
 
   :started(child) = exec.start(program, options) else panic("it didn't start")

@@ -7,14 +7,18 @@ import re
 import select
 import struct
 import subprocess
+import tempfile
 import termios
 import time
 
 keyboard, terminal = pty.openpty()
 fcntl.ioctl(terminal, termios.TIOCSWINSZ, struct.pack("4H", 24, 80, 0, 0))
 
+folder = tempfile.TemporaryDirectory()
+book = os.path.join(folder.name, "book")
+
 # This fair has no gap at the start, so the first step has a wait to report.
-command = [os.environ["PROGRAM"], "--fair", "3", "--tune", "6"]
+command = [os.environ["PROGRAM"], "--fair", "3", "--tune", "6", "--book", book]
 program = subprocess.Popen(command, stdin=terminal, stdout=terminal)
 
 
@@ -40,6 +44,7 @@ try:
     wait_for("Fares0of32")
     os.write(keyboard, b"\x1b[A")
     wait_for(r"Thetuneisover.*Youcollected\d+fares.*\d\.\dsatthe\d+o'clockgap.*Gondolas.*Gallopers")
+    assert os.listdir(folder.name) == ["book"]
     os.write(keyboard, b"q")
     drain(1)
     assert program.wait(10) == 0

@@ -1,0 +1,69 @@
+// These tests run whole games, each as a process of its own, on one simulated machine.
+import tasks
+import extra/tui
+import server/scenarios { HostProcess, becomes_true, read_file_bytes, start_command, write_file }
+import ./main as carousel
+
+fn on_machine(variables: [Str] = ["HOME=/home/ann"], scene: fn()) {
+  run_as_written()
+  scenarios.run(carousel.main, autostart: false, settings: variables, scene)
+}
+
+fn screen(game: HostProcess) -> Text {
+  var pane = tui.Pane.new(80, 24, 0)
+  _ = pane.push(game.terminal_output().bytes)
+  pane.frame(0).text()
+}
+
+// Types the keys, and waits for the screen to show the text.
+fn press(game: HostProcess, keys: Str, expected: Str) {
+  game.type_text(keys)
+  expect becomes_true(1s, () => screen(game).contains(expected))
+}
+
+fn start_game(arguments: Str) -> HostProcess {
+  game = start_command(arguments, has_terminal: true)
+  expect becomes_true(1s, () => screen(game).contains("start the organ"))
+  game
+}
+
+// Plays a tune of this length with one key, until its report shows.
+fn play(game: HostProcess, key: Str, length: Duration, fares: Int) {
+  game.type_text(key)
+  _ = tasks.sleep(length)
+  expect becomes_true(1s, () => screen(game).contains("You collected {fares} fares."))
+}
+
+test "the book is kept in the user's folder for state, from the end of the first round"
+    with scenarios {
+  (variable, arguments, path) = each(
+    ("TERM=xterm", "", "/home/ann/.local/state/carousel/book"),
+    ("XDG_STATE_HOME=/state", "", "/state/carousel/book"),
+    ("XDG_STATE_HOME=/state", " --book mine", "mine"),
+  )
+
+  on_machine(["HOME=/home/ann", variable], () => {
+    game = start_game("--fair 4 --tune 6" + arguments)
+    expect read_file_bytes(path) is none
+    play(game, " ", 35s, fares: 7)
+    expect read_file_bytes(path) is not none
+  })
+}
+
+test "a damaged or unreadable book is named and left alone, before the screen is taken"
+    with scenarios {
+  on_machine(() => {
+    play(start_game("--fair 4 --tune 6 --book whole"), " ", 35s, fares: 7)
+    whole = read_file_bytes("whole") else panic("it was saved")
+    write_file("greeting", "hello")
+    write_file("half", whole[..whole.size / 2])
+    write_file("drawer/file", "")
+    for name in ["greeting", "half", "drawer"] {
+      before = read_file_bytes(name)
+      game = start_command("--book {name}", has_terminal: true)
+      expect game.wait_for_exit(1s) == 1 and read_file_bytes(name) == before
+      said = game.terminal_output()
+      expect said.contains(name) and said.lines().size == 1 and not said.contains("\x1b")
+    }
+  })
+}
