@@ -6,27 +6,36 @@ import ./round { Round, is_on_route }
 import ./shelf { Entry, Shelf }
 import ./takings { Takings }
 
-// A round begins paused, so that the player can look the fair over. `demonstration` is the
-// level's own route being played, and a pause holds that too. `entry` is what came of entering the
-// finished round in the book.
+// Whose round the player can watch: the level's own route, or their best.
+pub type Hand = old_hand | your_best
+
+pub data Demonstration { hand: Hand, round: Round }
+
+// A round begins paused, so that the player can look the fair over. A pause holds a `demonstration`
+// too. `entry` is what came of entering the finished round in the book.
 pub type App {
   pub readonly seed: u32,
   pub readonly tune: Tune,
   pub readonly round: Round,
   pub readonly is_paused: Bool = true,
-  pub readonly demonstration: Round? = none,
+  pub readonly demonstration: Demonstration? = none,
   pub readonly shelf: Shelf,
   pub readonly entry: Entry? = none,
 }
   // The level is always the one that the fair's and the tune's numbers give.
   claim @round.level == designer.design(@seed, @tune)
 
-  // The old hand only comes on after the player's round, plays the same level, and wins it.
-  claim if @demonstration is some(shown) {
-    @round.is_over()
-      and shown.level == @round.level
-      and is_on_route(shown)
-      and (shown.has_every_fare() or not shown.is_over())
+  // A demonstration only comes on after the player's round, and plays the same level.
+  claim if @demonstration is some(shown) { @round.is_over() and shown.round.level == @round.level }
+
+  // The old hand wins it.
+  claim if @demonstration is some(shown) and shown.hand is :old_hand {
+    is_on_route(shown.round) and (shown.round.has_every_fare() or not shown.round.is_over())
+  }
+
+  // Once a round has been entered, there's a best to watch.
+  claim if @entry is not none {
+    @round.is_over() and @shelf.book.best(@seed, @tune) is not none
   }
 
   // A finished round, and so its report, is kept until the player asks for another.
@@ -74,11 +83,16 @@ pub fn App.tick(edit self) {
     @round.leaned == old @round.leaned + @round.beat - old @round.beat
   }
 
-  // The old hand plays on to the end, except in a pause.
+  // A demonstration plays on to the end, except in a pause.
   claim if old @demonstration is some(before) {
-    is_still = @is_paused or before.is_over()
+    is_still = @is_paused or before.round.is_over()
     @demonstration is some(shown)
-      and if is_still { identical(shown, before) } else { shown.beat == before.beat + 1 }
+      and shown.hand == before.hand
+      and if is_still {
+        identical(shown, before)
+      } else {
+        shown.round.beat == before.round.beat + 1
+      }
   } else {
     @demonstration is none
   }
@@ -94,10 +108,18 @@ pub fn App.tick(edit self) {
   }
 
   if @is_paused { return }
-  if edit @demonstration is some(shown) { return shown.follow_route() }
-  if @round.is_over() { return }
-  @round.tick()
-  if @round.is_over() { @entry = @shelf.enter(@seed, @tune, Takings.of(@round)) }
+  if edit @demonstration is some(shown) {
+    match shown.hand {
+      :old_hand => shown.round.follow_route()
+      :your_best => {
+        best = @shelf.book.best(@seed, @tune) else panic("a finished round leaves a best")
+        best.replay_beat(edit shown.round)
+      }
+    }
+  } else if not @round.is_over() {
+    @round.tick()
+    if @round.is_over() { @entry = @shelf.enter(@seed, @tune, Takings.of(@round)) }
+  }
 }
 
 // The player's best at this level.
@@ -105,20 +127,22 @@ pub fn App.best(self) -> read Takings? { @shelf.book.best(@seed, @tune) }
 
 // The round that's on the screen.
 pub fn App.shown(self) -> read Round {
-  if @demonstration is some(shown) { shown } else { @round }
+  if @demonstration is some(shown) { shown.round } else { @round }
 }
 
-// The route is only given away once the player has had their go.
-pub fn App.toggle_demonstration(edit self) {
+// The route is only given away once the player has had their go. Either hand ends a demonstration.
+pub fn App.toggle_demonstration(edit self, hand: Hand) {
   claim identical(self, App { ..old self, demonstration: @demonstration, is_paused: @is_paused })
   claim (@demonstration is not none) == (@round.is_over() and old @demonstration is none)
-  claim if @demonstration is some(shown) { shown.beat == 0 and shown.fares() == 0 }
+  claim if @demonstration is some(shown) {
+    shown.hand == hand and shown.round.beat == 0 and shown.round.fares() == 0
+  }
 
   // Every watching starts running, and no other pause is ended.
   claim @is_paused == (old @is_paused and @demonstration is none)
 
   if @round.is_over() and @demonstration is none {
-    @demonstration = Round.new(@round.level)
+    @demonstration = Demonstration { hand, round: Round.new(@round.level) }
     @is_paused = false
   } else {
     @demonstration = none

@@ -1,7 +1,7 @@
 // The words beside the picture: the score, the rides, the report and the keys.
 import extra/term_ui as ui
 import extra/tui { Color, Run, Style }
-import ./app { App }
+import ./app { App, Demonstration }
 import ./designer { Tune }
 import ./fair { Ring }
 import ./picture
@@ -26,17 +26,19 @@ pub fn show(state: App) {
   scoreboard(state.shown())
   ui.label("Best   {score(state.best())}")
   if state.demonstration is some(shown) {
-    rides(shown)
+    rides(shown.round)
     ui.label("")
     ui.text(commentary(shown, state.is_paused))
     ui.spacer()
     keys("p pause")
-    keys("v back to your report")
+    keys("v or y back to your report")
+    keys("n next tune")
     keys("r try again   q quit")
   } else if state.round.is_over() {
     report(state.round, state.entry)
     ui.spacer()
     keys("v watch the old hand do it")
+    keys("y watch your best")
     keys("n next tune")
     keys("r try again   q quit")
   } else {
@@ -53,6 +55,8 @@ pub fn show(state: App) {
 fn keys(line: Str) { ui.label(line, style: muted) }
 
 fn seconds(beats: Int) -> Text { "{(fair.beat_length * beats).float_seconds().to_fixed(1)} s" }
+
+fn fares(count: Int) -> Text { count.with_noun("fare", "fares") }
 
 fn score(best: read Takings?) -> Text {
   match best {
@@ -109,17 +113,24 @@ fn advice(state: App) -> Text {
   }
 }
 
-fn commentary(shown: Round, is_paused: Bool) -> Text {
-  if not shown.is_over() {
-    return if is_paused { "Paused." } else { "Watch the old hand." }
+fn commentary(shown: Demonstration, is_paused: Bool) -> Text {
+  (invitation, who) = match shown.hand {
+    :old_hand => ("Watch the old hand.", "The old hand")
+    :your_best => ("Watch your best.", "Your best")
   }
 
-  "The old hand took every fare, with {seconds(shown.level.beats() - shown.beat)} to spare."
+  played = shown.round
+  if not played.is_over() {
+    return if is_paused { "Paused." } else { invitation }
+  }
+
+  if not played.has_every_fare() { return "{who} took {fares(played.fares())}." }
+  "{who} took every fare, with {seconds(played.level.beats() - played.beat)} to spare."
 }
 
 fn report(shown: Round, entry: Entry?) {
   ui.label(if shown.has_every_fare() { "Every fare!" } else { "The tune is over." }, style: heading)
-  ui.text("You collected {shown.fares().with_noun("fare", "fares")}.")
+  ui.text("You collected {fares(shown.fares())}.")
   if entry is some(entered) {
     if entered.is_new_best { ui.label("A new best!", style: heading) }
     if not entered.is_saved {

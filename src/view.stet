@@ -37,7 +37,8 @@ fn handle_keys(edit app: App) {
   if is_pressed(:char(' ')) { app.steer(none) }
   if is_pressed(:char('p')) { app.set_paused(not app.is_paused) }
   if is_pressed(:char('r')) { app.retry() }
-  if is_pressed(:char('v')) { app.toggle_demonstration() }
+  if is_pressed(:char('v')) { app.toggle_demonstration(:old_hand) }
+  if is_pressed(:char('y')) { app.toggle_demonstration(:your_best) }
   if is_any_pressed([:char('n'), :enter]) { app.next_tune() }
 }
 

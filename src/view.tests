@@ -1,4 +1,5 @@
 import system { FakeDisk }
+import ./app { Hand }
 import ./designer { Tune }
 import ./fair { Ring, Seat, Way }
 import ./round { Round }
@@ -109,7 +110,7 @@ test "a key steps the collector back out" {
   expect player.app.round.spot.ring == :gallopers
 }
 
-type Situation = not_begun | riding | leaning | paused | reporting | watching | studying
+type Situation = not_begun | riding | leaning | paused | reporting | watching | studying | reliving
 
 // After the start, the collector is on the second ring, which has a way in and a way out.
 fn app_in(situation: Situation) -> App {
@@ -119,11 +120,12 @@ fn app_in(situation: Situation) -> App {
   while app.round.spot.ring == :gallopers { app.tick() }
   if situation is :leaning { app.steer(:inward) }
   if situation is :paused { app.set_paused(true) }
-  if situation is :reporting | :watching | :studying {
+  if situation is :reporting | :watching | :studying | :reliving {
     while not app.round.is_over() { app.tick() }
   }
 
-  if situation is :watching | :studying { app.toggle_demonstration() }
+  if situation is :watching | :studying { app.toggle_demonstration(:old_hand) }
+  if situation is :reliving { app.toggle_demonstration(:your_best) }
   if situation is :studying { app.set_paused(true) }
   app
 }
@@ -136,7 +138,8 @@ fn after_key(take app: App, key: Str) -> App {
     " " => app.steer(none)
     "p" => app.set_paused(not app.is_paused)
     "r" => app.retry()
-    "v" => app.toggle_demonstration()
+    "v" => app.toggle_demonstration(:old_hand)
+    "y" => app.toggle_demonstration(:your_best)
     "n" | "\r" => app.next_tune()
     else => {}
   }
@@ -144,7 +147,7 @@ fn after_key(take app: App, key: Str) -> App {
   app
 }
 
-data Summary { tune: Tune, beat: Size, lean: Way?, is_paused: Bool, is_watching: Bool }
+data Summary { tune: Tune, beat: Size, lean: Way?, is_paused: Bool, watched: Hand? }
 
 fn summary(app: App) -> Summary {
   Summary {
@@ -152,7 +155,7 @@ fn summary(app: App) -> Summary {
     beat: app.round.beat,
     lean: app.round.lean,
     is_paused: app.is_paused,
-    is_watching: app.demonstration is not none,
+    watched: app.demonstration?.hand,
   }
 }
 
@@ -281,6 +284,7 @@ table Keystroke | bytes: Str {
   pause         | "p"
   retry         | "r"
   watch         | "v"
+  relive        | "y"
 }
 
 type Extent = Int where 0 <= it <= 100
@@ -400,9 +404,13 @@ test "the screen follows the old hand while the player watches" {
 test "the sidebar ends with the keys that are of use" {
   (situation, help) = each(
     (Situation.riding, "@ you $ fare & both ◇ gap ↑ in ↓ out Space stay p pause r restart q quit"),
-    (Situation.reporting, "v watch the old hand do it n next tune r try again q quit"),
-    (Situation.watching, "p pause v back to your report r try again q quit"),
-    (Situation.studying, "p pause v back to your report r try again q quit"),
+    (
+      Situation.reporting,
+      "v watch the old hand do it y watch your best n next tune r try again q quit",
+    ),
+    (Situation.watching, "p pause v or y back to your report n next tune r try again q quit"),
+    (Situation.reliving, "p pause v or y back to your report n next tune r try again q quit"),
+    (Situation.studying, "p pause v or y back to your report n next tune r try again q quit"),
   )
 
   var player = Player { app: app_in(situation), session: ui.Session.new((80, 24)) }
@@ -636,4 +644,40 @@ test "a best that can't be saved still counts, and is saved with the next round"
   expect player.words().contains("You collected 7 fares. No time was lost")
   player = Player.new(4, :galop)
   player.expect_best("14 of 32", is_new: false)
+}
+
+test "y plays the best, with pauses, and watching changes neither the report nor the book" {
+  var player = Player.new(4, :galop)
+  player.play(up)
+  player.play(" ")
+  (report, changes) = (player.screen(), Fs.changes_tried)
+  player.press("y")
+  player.wait(1)
+  expect player.words().contains("Watch your best.") and player.screen().contains("◆")
+  player.press_at(310, "p")
+  held = player.screen()
+  player.wait(5)
+  expect player.screen() == held and held.contains("Fares  4 of 32") and held.contains("Paused.")
+  player.press(down)
+  player.watch_to_end()
+  expect player.words().contains("Your best took 14 fares.")
+  player.press("v")
+  expect player.screen() == report and report.contains("You collected 7 fares.")
+  player.press("v")
+  player.watch_to_end()
+  player.press("y")
+  expect player.screen() == report and Fs.changes_tried == changes
+  player = Player.new(4, :galop)
+  player.expect_best("14 of 32", is_new: false)
+}
+
+test "a win from an earlier game is played again with its steps and its time to spare" {
+  var earlier = Player.new(4, :daisy_bell)
+  earlier.play_inward_at([550, 500, 400, 200, 150])
+  var player = Player.new(4, :daisy_bell)
+  player.play(" ")
+  player.press("y")
+  player.watch_to_end()
+  expect player.words().contains("Your best took every fare, with 12.9 s to spare.")
+  expect player.app.shown().leans == earlier.app.round.leans
 }
