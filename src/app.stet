@@ -1,5 +1,6 @@
 // The state of the game, and what the player can do to it. This module knows nothing about the
 // screen.
+import ./book { Turn }
 import ./designer { Tune }
 import ./fair { Way }
 import ./round { Round, is_on_route }
@@ -12,7 +13,8 @@ pub type Hand = old_hand | your_best
 pub data Demonstration { hand: Hand, round: Round }
 
 // A round begins paused, so that the player can look the fair over. A pause holds a `demonstration`
-// too. `entry` is what came of entering the finished round in the book.
+// too. `entry` is what came of entering the finished round in the book, and `page` is the fair
+// that the book is open at.
 pub type App {
   pub readonly seed: u32,
   pub readonly tune: Tune,
@@ -21,6 +23,7 @@ pub type App {
   pub readonly demonstration: Demonstration? = none,
   pub readonly shelf: Shelf,
   pub readonly entry: Entry? = none,
+  pub readonly page: u32? = none,
 }
   // The level is always the one that the fair's and the tune's numbers give.
   claim @round.level == designer.design(@seed, @tune)
@@ -39,14 +42,16 @@ pub type App {
   }
 
   // A finished round, and so its report, is kept until the player asks for another.
-  claim every pub method except [retry, next_tune] {
+  claim every pub method except [retry, next_tune, choose_tune] {
     if (old @round).is_over() { identical(@round, old @round) and @entry == old @entry }
   }
 
   // The book changes only as the player's own round ends.
   claim every pub method except [tick] { identical(@shelf, old @shelf) }
 
-  claim every pub method except [next_tune] { @seed == old @seed and @tune == old @tune }
+  claim every pub method except [next_tune, choose_tune] {
+    @seed == old @seed and @tune == old @tune
+  }
 
 // Whether this tune of this fair is waiting to begin, with nobody paid and no time lost.
 spec fn is_ready(app: App, seed: u32, tune: Tune) -> Bool {
@@ -55,6 +60,7 @@ spec fn is_ready(app: App, seed: u32, tune: Tune) -> Bool {
     and app.is_paused
     and app.demonstration is none
     and app.entry is none
+    and app.page is none
     and (round.beat, round.spot) == (0, round.level.start)
     and round.lean is none
     and round.paid_at.all(beat => beat is none)
@@ -178,6 +184,7 @@ pub fn App.retry(edit self) {
   @is_paused = true
   @demonstration = none
   @entry = none
+  @page = none
 }
 
 // Goes on once the round is over. After the last tune, the program begins again at the next fair.
@@ -195,4 +202,31 @@ pub fn App.next_tune(edit self) {
     some(next) => App.new(@seed, next, @shelf)
     none => App.new(@seed +% 1, Tune.all[0], @shelf)
   }
+}
+
+pub fn App.open_book(edit self) {
+  claim identical(self, App { ..old self, page: @seed, is_paused: true })
+
+  @page = @seed
+  @is_paused = true
+}
+
+pub fn App.close_book(edit self) {
+  claim identical(self, App { ..old self, page: none })
+
+  @page = none
+}
+
+pub fn App.turn_page(edit self, turn: Turn) {
+  claim identical(self, App { ..old self, page: @page })
+
+  shown = @page else return
+  @page = @shelf.book.fair_beside(shown, turn, present: @seed) else shown
+}
+
+// Sets up a tune of the fair that the book is open at.
+pub fn App.choose_tune(edit self, tune: Tune) {
+  claim if old @page is some(seed) { is_ready(self, seed, tune) } else { identical(self, old self) }
+
+  if @page is some(seed) { self = App.new(seed, tune, @shelf) }
 }

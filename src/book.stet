@@ -55,3 +55,39 @@ pub fn Book.enter_all(edit self, other: Book) {
   for (seed, tune), best in other.bests { _ = @enter(seed, tune, best) }
   @last_fair = other.last_fair else @last_fair
 }
+
+pub type Turn = lower | higher
+
+// The nearest fair on that side of `shown`, among the book's fairs and the present one.
+pub fn Book.fair_beside(self, shown: u32, turn: Turn, present: u32) -> u32? {
+  fairs = @bests.map((key, _) => key.0) + [present]
+  match turn {
+    :lower => fairs.filter(seed => seed < shown).max()
+    :higher => fairs.filter(seed => seed > shown).min()
+  }
+}
+
+// A fair's bests, added up. There's only time to spare once every tune is won.
+pub data Evening { fares: Int, spare_beats: Int? }
+
+pub fn Book.evening(self, seed: u32) -> Evening {
+  bests = Tune.all.filter_map(tune => copy @best(seed, tune))
+  is_won = @first_tune_to_win(seed) is none
+  Evening {
+    fares: bests.sum(best => best.fares),
+    spare_beats: if is_won { bests.sum(best => best.spare_beats) } else { none },
+  }
+}
+
+spec fn has_won(book: Book, seed: u32, tune: Tune) -> Bool {
+  book.bests.get((seed, tune)) is some(best) and best.fares == best.riders
+}
+
+pub fn Book.first_tune_to_win(self, seed: u32) -> Tune? {
+  claim if result is some(first) { not has_won(self, seed, first) }
+  claim every tune in Tune.all {
+    has_won(self, seed, tune) or (result is some(first) and Int(first) <= Int(tune))
+  }
+
+  Tune.all.first_where(tune => not (@best(seed, tune) is some(best) and best.is_won()))
+}

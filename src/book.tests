@@ -23,3 +23,17 @@ test "the last fair is that of the last round, best or not" {
   expect book.enter(4, :galop, won_round()) and book.enter(9, :galop, won_round())
   expect not book.enter(4, :galop, lost_round()) and book.last_fair == 4
 }
+
+test "turning the pages visits every fair in order, and stops at the ends" (
+  seeds: List<u32>,
+  present: u32,
+) {
+  var book = Book.new()
+  round = lost_round()
+  for index, seed in seeds { _ = book.enter(seed, Tune.all[index % 6], round) }
+  fairs = Set.of(seeds + [present]).keys().sorted()
+  for index, seed in fairs {
+    expect book.fair_beside(seed, :lower, present) == fairs.get(index - 1)
+    expect book.fair_beside(seed, :higher, present) == fairs.get(index + 1)
+  }
+}

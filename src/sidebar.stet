@@ -14,9 +14,9 @@ pub const width = 28
 // The organ's bar turns red for this many beats at the end.
 const closing_beats = 50
 
-const heading = Style { color: picture.gold, bold: true }
+pub const heading = Style { color: picture.gold, bold: true }
 const alarm: Color = :numbered(203)
-const muted = Style { color: :numbered(245) }
+pub const muted = Style { color: :numbered(245) }
 
 pub fn show(state: App) {
   ui.label("CAROUSEL TICKET COLLECTOR", style: heading)
@@ -32,14 +32,14 @@ pub fn show(state: App) {
     ui.spacer()
     keys("p pause")
     keys("v or y back to your report")
-    keys("n next tune")
+    keys("n next tune   b book")
     keys("r try again   q quit")
   } else if state.round.is_over() {
     report(state.round, state.entry)
     ui.spacer()
     keys("v watch the old hand do it")
     keys("y watch your best")
-    keys("n next tune")
+    keys("n next tune   b book")
     keys("r try again   q quit")
   } else {
     rides(state.round)
@@ -48,17 +48,18 @@ pub fn show(state: App) {
     ui.spacer()
     legend()
     keys("↑ in   ↓ out   Space stay")
-    keys("p pause   r restart   q quit")
+    keys("p pause   r restart")
+    keys("b book    q quit")
   }
 }
 
-fn keys(line: Str) { ui.label(line, style: muted) }
+pub fn keys(line: Str) { ui.label(line, style: muted) }
 
-fn seconds(beats: Int) -> Text { "{(fair.beat_length * beats).float_seconds().to_fixed(1)} s" }
+pub fn seconds(beats: Int) -> Text { "{(fair.beat_length * beats).float_seconds().to_fixed(1)} s" }
 
-fn fares(count: Int) -> Text { count.with_noun("fare", "fares") }
+pub fn fares(count: Int) -> Text { count.with_noun("fare", "fares") }
 
-fn score(best: read Takings?) -> Text {
+pub fn score(best: read Takings?) -> Text {
   match best {
     none => "none yet"
     some(won) if won.is_won() => "all, {seconds(won.spare_beats)} to spare"

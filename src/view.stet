@@ -2,7 +2,9 @@
 import extra/term_ui as ui
 import extra/tui { Key, Style }
 import ./app { App }
+import ./designer { Tune }
 import ./fair { Gap }
+import ./page
 import ./picture
 import ./sidebar
 
@@ -25,8 +27,8 @@ pub fn show(edit app: App) {
       )
     } else {
       if is_beat { app.tick() }
-      handle_keys(edit app)
-      draw(app)
+      if app.page is none { handle_keys(edit app) } else { handle_page_keys(edit app) }
+      if app.page is some(seed) { draw_page(app, seed) } else { draw(app) }
     }
   })
 }
@@ -40,6 +42,16 @@ fn handle_keys(edit app: App) {
   if is_pressed(:char('v')) { app.toggle_demonstration(:old_hand) }
   if is_pressed(:char('y')) { app.toggle_demonstration(:your_best) }
   if is_any_pressed([:char('n'), :enter]) { app.next_tune() }
+  if is_pressed(:char('b')) { app.open_book() }
+}
+
+fn handle_page_keys(edit app: App) {
+  if is_pressed(:left) { app.turn_page(:lower) }
+  if is_pressed(:right) { app.turn_page(:higher) }
+  if is_pressed(:char('b')) { app.close_book() }
+  for index, tune in Tune.all {
+    if is_pressed(:char(Char(u8('1' + index)))) { app.choose_tune(tune) }
+  }
 }
 
 // A capital counts as its small letter, so that Caps Lock makes no difference.
@@ -53,6 +65,14 @@ fn draw(app: App) {
   ui.row(height: :fill, gap: 1, style: plain, () => {
     ui.canvas((edit frame) => picture.draw(edit frame, app.shown(), lit_gap(app)))
     ui.column(width: :fixed(sidebar.width + 2), padding: (1, 0), () => sidebar.show(app))
+  })
+}
+
+fn draw_page(app: App, seed: u32) {
+  ui.row(height: :fill, style: plain, () => {
+    ui.spacer()
+    ui.column(width: :fixed(page.width), padding: (0, 1), () => page.show(app.shelf.book, seed))
+    ui.spacer()
   })
 }
 

@@ -51,10 +51,10 @@ fn Player.strip(edit self, from: Int, to: Int) -> List<Text> {
 
 fn Player.sidebar(edit self) -> List<Text> { @strip(51, 80) }
 
-// The sidebar's words, with its line breaks taken out.
+// The words of the sidebar or the book's page, with the line breaks taken out.
 fn Player.words(edit self) -> Text {
   var words = List<Text>()
-  for line in @sidebar() {
+  for line in if @app.page is none { @sidebar() } else { @strip(0, 80) } {
     for word in line.words() { words.push(word) }
   }
 
@@ -78,6 +78,8 @@ fn Player.press_at(edit self, tenths: Size, keys: Str) {
 
 const up = "\x1b[A"
 const down = "\x1b[B"
+const right = "\x1b[C"
+const left = "\x1b[D"
 
 test "the rides wait for a key, and then turn as time passes" {
   var player = Player.new()
@@ -110,7 +112,16 @@ test "a key steps the collector back out" {
   expect player.app.round.spot.ring == :gallopers
 }
 
-type Situation = not_begun | riding | leaning | paused | reporting | watching | studying | reliving
+type Situation =
+  | not_begun
+  | riding
+  | leaning
+  | paused
+  | reporting
+  | watching
+  | studying
+  | reliving
+  | reading
 
 // After the start, the collector is on the second ring, which has a way in and a way out.
 fn app_in(situation: Situation) -> App {
@@ -127,17 +138,32 @@ fn app_in(situation: Situation) -> App {
   if situation is :watching | :studying { app.toggle_demonstration(:old_hand) }
   if situation is :reliving { app.toggle_demonstration(:your_best) }
   if situation is :studying { app.set_paused(true) }
+  if situation is :reading { app.open_book() }
   app
 }
 
 // This is the README's table of keys. What each of these calls does is claimed in app.stet.
 fn after_key(take app: App, key: Str) -> App {
+  if app.page is not none {
+    match key {
+      "\x1b[D" => app.turn_page(:lower)
+      "\x1b[C" => app.turn_page(:higher)
+      "b" => app.close_book()
+      else => if key.to_int() is some(number) and 1 <= number <= 6 {
+        app.choose_tune(Tune.all[number - 1])
+      }
+    }
+
+    return app
+  }
+
   match key {
     "\x1b[A" | "w" | "i" => app.steer(:inward)
     "\x1b[B" | "s" | "o" => app.steer(:outward)
     " " => app.steer(none)
     "p" => app.set_paused(not app.is_paused)
     "r" => app.retry()
+    "b" => app.open_book()
     "v" => app.toggle_demonstration(:old_hand)
     "y" => app.toggle_demonstration(:your_best)
     "n" | "\r" => app.next_tune()
@@ -147,7 +173,7 @@ fn after_key(take app: App, key: Str) -> App {
   app
 }
 
-data Summary { tune: Tune, beat: Size, lean: Way?, is_paused: Bool, watched: Hand? }
+data Summary { tune: Tune, beat: Size, lean: Way?, is_paused: Bool, watched: Hand?, page: u32? }
 
 fn summary(app: App) -> Summary {
   Summary {
@@ -156,6 +182,7 @@ fn summary(app: App) -> Summary {
     lean: app.round.lean,
     is_paused: app.is_paused,
     watched: app.demonstration?.hand,
+    page: app.page,
   }
 }
 
@@ -285,6 +312,7 @@ table Keystroke | bytes: Str {
   retry         | "r"
   watch         | "v"
   relive        | "y"
+  book          | "b"
 }
 
 type Extent = Int where 0 <= it <= 100
@@ -403,14 +431,27 @@ test "the screen follows the old hand while the player watches" {
 
 test "the sidebar ends with the keys that are of use" {
   (situation, help) = each(
-    (Situation.riding, "@ you $ fare & both ◇ gap ↑ in ↓ out Space stay p pause r restart q quit"),
+    (
+      Situation.riding,
+      "@ you $ fare & both ◇ gap ↑ in ↓ out Space stay p pause r restart b book q quit",
+    ),
     (
       Situation.reporting,
-      "v watch the old hand do it y watch your best n next tune r try again q quit",
+      "v watch the old hand do it y watch your best n next tune b book r try again q quit",
     ),
-    (Situation.watching, "p pause v or y back to your report n next tune r try again q quit"),
-    (Situation.reliving, "p pause v or y back to your report n next tune r try again q quit"),
-    (Situation.studying, "p pause v or y back to your report n next tune r try again q quit"),
+    (
+      Situation.watching,
+      "p pause v or y back to your report n next tune b book r try again q quit",
+    ),
+    (
+      Situation.reliving,
+      "p pause v or y back to your report n next tune b book r try again q quit",
+    ),
+    (Situation.reading, "← lower fair → higher fair 1 to 6 play that tune b close the book q quit"),
+    (
+      Situation.studying,
+      "p pause v or y back to your report n next tune b book r try again q quit",
+    ),
   )
 
   var player = Player { app: app_in(situation), session: ui.Session.new((80, 24)) }
@@ -680,4 +721,103 @@ test "a win from an earlier game is played again with its steps and its time to 
   player.watch_to_end()
   expect player.words().contains("Your best took every fare, with 12.9 s to spare.")
   expect player.app.shown().leans == earlier.app.round.leans
+}
+
+// Wins the first tune of fair 4, and takes 14 fares at its last.
+fn begin_evening() {
+  var player = Player.new(4, :galop)
+  player.play(up)
+  player.press("b1")
+  player.play_inward_at([550, 450, 350, 300, 200])
+}
+
+test "the page gives a fair's bests and their total, and holds the round" {
+  begin_evening()
+  var player = Player.new(4, :seaside)
+  player.press(up)
+  player.press_at(400, "b")
+  expect player.words().contains(
+    "Fair 4 1 Daisy Bell all, 14.1 s to spare 2 Beside the Seaside none yet"
+      + " 3 Over the Waves none yet 4 The Skaters' Waltz none yet"
+      + " 5 Entry of the Gladiators none yet 6 Galop Infernal 14 of 32 Evening: 24 fares ←"
+  )
+
+  player.press("r" + down)
+  player.wait(3)
+  player.press("b")
+  player.wait(3)
+  expect player.words().contains("Organ 40.0 s") and player.words().contains("Paused.")
+  player.press("p")
+  player.wait_for_end()
+  report = player.screen()
+  player.press("b")
+  expect report.contains("Fares  10 of 14") and player.words().contains("Evening: 34 fares")
+  player.press("b")
+  expect player.screen() == report
+}
+
+test "the pages are those of the book's fairs and the present one" {
+  begin_evening()
+  var player = Player.new(226, :galop)
+  changes = Fs.changes_tried
+  player.press(up)
+  player.press_at(300, "b")
+  expect player.words().contains("Fair 226 1") and player.words().contains("Evening: 0 fares")
+  for (key, seed) in [(right, 226), (left, 4), (left, 4), (right, 226), (left, 4)] {
+    player.press(key)
+    expect player.words().contains("Fair {seed} 1")
+  }
+
+  player.press("6")
+  expect player.words().contains("Fair 4, tune 6") and player.words().contains("start the organ")
+  player.expect_best("14 of 32", is_new: false)
+  player.press("b" + right)
+  expect player.words().contains("Fair 4 1") and Fs.changes_tried == changes
+}
+
+test "the book pauses whatever is being watched" {
+  app = app_in(each(Situation.watching, Situation.reliving))
+  var player = Player { app, session: ui.Session.new((80, 24)) }
+  _ = player.screen()
+  player.wait(2)
+  for _ in 0..2 {
+    player.press("b")
+    player.wait(2)
+  }
+
+  expect player.app.shown().beat == 2 and player.words().contains("Paused.")
+}
+
+fn Player.copy_old_hand(edit self) {
+  while not @app.round.is_over() {
+    @app.steer(@app.round.level.route[@app.round.beat])
+    @app.tick()
+  }
+}
+
+test "the evening has its time to spare once all six tunes are won" {
+  var player = Player.new(4, :galop)
+  player.play(" ")
+  player.press("b")
+  for number in 1..=6 {
+    expect player.words().contains(" fares ←")
+    player.press("{number}")
+    player.copy_old_hand()
+    player.press("b")
+  }
+
+  expect player.words().contains("Evening: 122 fares, 60.0 s to spare")
+}
+
+test "the longest report, a best's closing line and the page fit the smallest window" {
+  var player = Player.new(u32.max_value(), each(Tune.all))
+  player.session.resize((min_columns, min_rows))
+  Fs.free_bytes = 0
+  player.copy_old_hand()
+  for (key, text) in [("", "couldn't be saved."), ("y", "Your best took"), ("b", "s to spare")] {
+    player.press(key)
+    player.watch_to_end()
+    screen = player.screen()
+    expect screen.contains(text) and screen.contains("q quit") and not screen.contains("…")
+  }
 }
