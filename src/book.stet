@@ -91,3 +91,9 @@ pub fn Book.first_tune_to_win(self, seed: u32) -> Tune? {
 
   Tune.all.first_where(tune => not (@best(seed, tune) is some(best) and best.is_won()))
 }
+
+// Where the player left off, unless they've won every tune there.
+pub fn Book.level_to_resume(self) -> (u32, Tune)? {
+  seed = try @last_fair
+  (seed, try @first_tune_to_win(seed))
+}

@@ -1,7 +1,7 @@
 // These tests run whole games, each as a process of its own, on one simulated machine.
 import tasks
 import extra/tui
-import server/scenarios { HostProcess, becomes_true, read_file_bytes, start_command, write_file }
+import server/scenarios { HostProcess, read_file_bytes, start_command, write_file }
 import ./main as carousel
 
 fn on_machine(variables: [Str] = ["HOME=/home/ann"], scene: fn()) {
@@ -15,27 +15,32 @@ fn screen(game: HostProcess) -> Text {
   pane.frame(0).text()
 }
 
-// Types the keys, and waits for the screen to show the text.
+// Reading a screen is slow, so this looks only once.
+fn wait_for(game: HostProcess, time: Duration, expected: Str) {
+  _ = tasks.sleep(time)
+  expect screen(game).contains(expected)
+}
+
 fn press(game: HostProcess, keys: Str, expected: Str) {
   game.type_text(keys)
-  expect becomes_true(1s, () => screen(game).contains(expected))
+  wait_for(game, 100ms, expected)
 }
 
 fn start_game(arguments: Str) -> HostProcess {
   game = start_command(arguments, has_terminal: true)
-  expect becomes_true(1s, () => screen(game).contains("start the organ"))
+  wait_for(game, 100ms, "start the organ")
   game
 }
 
 // Plays a tune of this length with one key, until its report shows.
 fn play(game: HostProcess, key: Str, length: Duration, fares: Int) {
   game.type_text(key)
-  _ = tasks.sleep(length)
-  expect becomes_true(1s, () => screen(game).contains("You collected {fares} fares."))
+  wait_for(game, length + 100ms, "You collected {fares} fares.")
 }
 
 test "the book is kept in the user's folder for state, from the end of the first round"
     with scenarios {
+  set_time_limit(120s)
   (variable, arguments, path) = each(
     ("TERM=xterm", "", "/home/ann/.local/state/carousel/book"),
     ("XDG_STATE_HOME=/state", "", "/state/carousel/book"),
@@ -52,6 +57,7 @@ test "the book is kept in the user's folder for state, from the end of the first
 
 test "a damaged or unreadable book is named and left alone, before the screen is taken"
     with scenarios {
+  set_time_limit(120s)
   on_machine(() => {
     play(start_game("--fair 4 --tune 6 --book whole"), " ", 35s, fares: 7)
     whole = read_file_bytes("whole") else panic("it was saved")
@@ -65,5 +71,23 @@ test "a damaged or unreadable book is named and left alone, before the screen is
       said = game.terminal_output()
       expect said.contains(name) and said.lines().size == 1 and not said.contains("\x1b")
     }
+  })
+}
+
+test "three games share a book, and a kill loses nothing" with scenarios {
+  set_time_limit(120s)
+  on_machine(() => {
+    first = start_game("--fair 4 --tune 6")
+    second = start_game("--fair 4 --tune 6")
+    third = start_game("--fair 4 --tune 1")
+    play(first, "\x1b[A", 35s, fares: 14)
+    first.signal(:kill)
+
+    third.type_text(" ")
+    play(second, " ", 35s, fares: 7)
+    expect screen(second).contains("Best   14 of 32") and not screen(second).contains("A new best!")
+    second.type_text("q")
+    wait_for(third, 30s, "You collected 3 fares.")
+    press(start_game(""), "b", "Evening: 17 fares")
   })
 }

@@ -8,14 +8,16 @@ import settings
 import terminal
 import extra/term_ui as ui
 import ./app { App }
+import ./book { Book }
 import ./designer { Tune }
 import ./shelf { Place, Shelf }
 import ./view
 
-// Collect fares on six nested carousels before the band organ stops.
+// Collect fares on six nested carousels before the band organ stops. With neither --fair nor
+// --tune, it goes back to your last fair, at the first tune that you haven't won.
 data Options {
-  fair: u32?,  // the fair to visit, which decides every level (default: a random one)
-  tune: TuneNumber = 1,  // the tune to start at; later ones are harder
+  fair: u32?,  // the fair to visit, which decides every level (with --tune alone: a random one)
+  tune: TuneNumber?,  // the tune to start at; later ones are harder (with --fair alone: 1)
   book: cli.File?,  // the book of your best rounds (default: in your folder for programs' state)
 }
 
@@ -53,14 +55,23 @@ fn place_of_book(chosen: cli.File?) -> Place {
   :own_folder(folder)
 }
 
+// The fair and the tune to start at.
+fn first_level(options: Options, kept: Book) -> (u32, Tune) {
+  if options.fair is none and options.tune is none and kept.level_to_resume() is some(level) {
+    return level
+  }
+
+  (options.fair else u32(Random.below(random_fairs)), Tune.all[(options.tune else 1) - 1])
+}
+
 pub fn main() -> u8 {
   options = cli.read<Options>("carousel") catch e { return cli.report(e) }
   kept = Shelf.open(place_of_book(options.book)) catch e {
     return io.report(1, "carousel: can't read the book: {e}")
   }
 
-  seed = options.fair else u32(Random.below(random_fairs))
-  var app = App.new(seed, Tune.all[options.tune - 1], kept)
+  (seed, tune) = first_level(options, kept.book)
+  var app = App.new(seed, tune, kept)
   ending = run_on_screen(edit app) catch e {
     return io.report(1, "carousel: can't use the terminal: {e}")
   }

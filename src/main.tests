@@ -2,6 +2,7 @@
 import sockets { FakeSignals }
 import system { FakeDisk, FakeEnv, FakeLog, FakeStdin, FakeStdout }
 import unix { FakeTerminal }
+import ./samples { lost_round, won_round }
 
 with Env = FakeEnv.new(),
   Fs, Disk, FileInfo, FileControl = FakeDisk.new(),
@@ -72,4 +73,24 @@ test "the terminal is put back after SIGTERM" {
 test "it says so if there's no terminal" {
   Terminal.attached = false
   expect main() == 1 and Log.lines.any(line => line.contains("can't use the terminal"))
+}
+
+test "only a game with neither option goes back to the last fair, if it has a tune to win" {
+  (arguments, wins, number, title) = each(
+    ("", 1, "4,", "Seaside"),
+    ("", 2, "4,", "Skaters"),
+    ("", 6, "4321,", "Daisy"),
+    ("--fair 4", 1, "4,", "Daisy"),
+    ("--tune 1", 1, "4321,", "Daisy"),
+  )
+
+  run_as_written()
+  var earlier = Shelf.open(:file("book"))
+  for tune in Tune.all[..wins] + [Tune.waves] { _ = earlier.enter(4, tune, won_round()) }
+  for seed in [u32(4), 9, 4] { _ = earlier.enter(seed, :seaside, lost_round()) }
+
+  Env.arguments = "--book book {arguments}".words().map(word => Text(word))
+  if number == "4321," { Random.below.answer_next(4321) }
+  Stdin.after(1s, "q")
+  expect main() == 0 and Stdout.out.contains(number) and Stdout.out.contains(title)
 }

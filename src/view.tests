@@ -187,6 +187,7 @@ fn summary(app: App) -> Summary {
 }
 
 test "every key does what the README says, and no other key does anything" {
+  set_time_limit(120s)
   before = app_in(each(Situation.all))
   printable = List.filled_by(95, index => "{Char(u8(' ' + index))}")
   for key in printable + ["\x1b[A", "\x1b[B", "\x1b[C", "\x1b[D", "\r", "\t", "\x7f"] {
@@ -734,6 +735,7 @@ fn begin_evening() {
 test "the page gives a fair's bests and their total, and holds the round" {
   begin_evening()
   var player = Player.new(4, :seaside)
+  expect player.app.shelf.book.level_to_resume() == (u32(4), Tune.seaside)
   player.press(up)
   player.press_at(400, "b")
   expect player.words().contains(
