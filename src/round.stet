@@ -1,5 +1,5 @@
 // One go at a level, a beat at a time.
-import ./fair { Gap, Ring, Spot, Way }
+import ./fair { Gap, Ring, Seat, Spot, Way }
 import ./level { Level }
 import ./waits { Beat, Waits }
 
@@ -20,7 +20,13 @@ pub type Round {
   claim @paid_at.size == @level.riders.size
   claim @beat <= @level.beats()
   claim if @lean is none { @leaned == 0 }
+  claim if @lean is some(way) { @spot.ring.neighbor(way) is not none }
   claim if @beat < @level.beats() { @leaned <= waits.ride_after(@waits.history) }
+
+  // The leans alone say where the collector is, and who has paid when.
+  claim @leans.size == @beat and can_be_played(@level, @leans)
+  claim @spot == spot_by(@level, @leans)
+  claim every index, rider in @level.riders { @paid_at[index] == payment_by(@level, @leans, rider) }
 
   // These hold for whatever is done to a round, including by methods that are added later.
   claim every pub method { @level == old @level }
@@ -42,6 +48,38 @@ pub type Round {
   claim every pub method except [tick, follow_route] {
     identical(self, Round { ..old self, lean: @lean, leaned: @leaned })
   }
+
+// Where a beat for each of these leans leaves the collector.
+pub spec fn spot_by(chosen: Level, leans: [Way?]) -> Spot {
+  if leans.size == 0 { return chosen.start }
+  chosen.fair.next_spot(spot_by(chosen, leans[..leans.size - 1]), leans[leans.size - 1])
+}
+
+// The beat at which these leans first bring the collector alongside a rider.
+pub spec fn payment_by(chosen: Level, leans: [Way?], rider: Seat) -> Size? {
+  if leans.size == 0 or leans.size > chosen.route.size { return none }
+  if payment_by(chosen, leans[..leans.size - 1], rider) is some(beat) { return beat }
+  is_met = chosen.fair.is_alongside(spot_by(chosen, leans), rider, leans.size)
+  if is_met { some(leans.size) } else { none }
+}
+
+// Whether each of these leans is toward a ring, and comes while someone has still to pay.
+pub spec fn can_be_played(chosen: Level, leans: [Way?]) -> Bool {
+  if leans.size == 0 { return true }
+  earlier = leans[..leans.size - 1]
+  can_be_played(chosen, earlier)
+    and (leans[leans.size - 1] is not some(way)
+      or spot_by(chosen, earlier).ring.neighbor(way) is not none)
+    and any rider in chosen.riders { payment_by(chosen, earlier, rider) is none }
+}
+
+pub proof fn start_can_be_played(chosen: Level, leans: [Way?], beats: Int) {
+  require can_be_played(chosen, leans) and 0 <= beats <= leans.size
+
+  claim can_be_played(chosen, leans[..beats])
+
+  if beats < leans.size { start_can_be_played(chosen, leans[..leans.size - 1], beats) }
+}
 
 pub fn Round.new(take chosen: Level) -> Round {
   claim result.level == chosen and result.spot == chosen.start and result.beat == 0
@@ -114,6 +152,8 @@ pub fn Round.tick(edit self) {
   claim if not (old self).is_over() {
     @beat == old @beat + 1 and @spot == @level.fair.next_spot(old @spot, old @lean)
   }
+
+  claim if not (old self).is_over() { @leans == old @leans + [old @lean] }
 
   // Nobody who has paid pays again, and the others pay exactly when they're alongside.
   claim every index, rider in @level.riders {

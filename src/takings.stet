@@ -29,9 +29,13 @@ pub fn Takings.of(played: Round) -> Takings {
   claim result.fares == played.fares() and result.riders == played.level.riders.size
   claim result.spare_beats == played.level.beats() - played.beat
   claim result.is_won() == played.has_every_fare()
+  claim every beat, lean in played.leans { lean_at(result.changes, beat) == lean }
 
   var changes = List<LeanChange>()
   for beat, lean in played.leans {
+    invariant every change in changes { change.beat < beat }
+    invariant every past in 0..beat { lean_at(changes, past) == played.leans[past] }
+
     if lean != lean_at(changes, beat) { changes.push(LeanChange { beat, lean }) }
   }
 
@@ -57,4 +61,26 @@ pub fn Takings.is_better_than(self, other: Takings) -> Bool {
 pub fn Takings.replay_beat(self, edit shown: Round) {
   shown.lean_toward(lean_at(@changes, shown.beat))
   shown.tick()
+}
+
+// Whatever the round, playing its takings again gives the same steps, fares and time to spare.
+pub fn replayed(played: Round) -> Round {
+  require played.is_over()
+
+  claim result.leans == played.leans and result.spot == played.spot
+  claim result.paid_at == played.paid_at and result.beat == played.beat
+
+  kept = Takings.of(played)
+  var shown = Round.new(played.level)
+  while not shown.is_over() {
+    invariant shown.level == played.level and shown.beat <= played.beat
+    invariant shown.leans == played.leans[..shown.beat]
+
+    prove shown.beat < played.beat
+    proof round.start_can_be_played(played.level, played.leans, shown.beat + 1)
+    kept.replay_beat(edit shown)
+  }
+
+  proof round.start_can_be_played(played.level, played.leans, min(shown.beat + 1, played.beat))
+  shown
 }
