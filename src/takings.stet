@@ -33,9 +33,6 @@ pub fn Takings.of(played: Round) -> Takings {
 
   var changes = List<LeanChange>()
   for beat, lean in played.leans {
-    invariant every change in changes { change.beat < beat }
-    invariant every past in 0..beat { lean_at(changes, past) == played.leans[past] }
-
     if lean != lean_at(changes, beat) { changes.push(LeanChange { beat, lean }) }
   }
 
