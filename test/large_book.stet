@@ -77,6 +77,7 @@ fn browse(state_folder: Path) {
   })
 
   wait_for(terminal, edit screen, "Evening: 122 fares, 60.0 s to spare")
+  _ = take child  // This ends the game.
 }
 
 fn main() {
