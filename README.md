@@ -48,7 +48,7 @@ If the book is unreadable or damaged at the start, the game names it and exits w
 - At the end of each beat, the riders who are alongside and haven't paid do pay. Nobody else does, and nobody pays twice. Nobody on the next ring can slip past between two beats, whether you ride or step. The counts of fares, and of riders still to pay on each ring, are right.
 - A round lasts until the tune ends or everyone has paid, and after that neither a beat nor a lean changes it. Only a beat can move you or take a fare.
 - The time lost at each crossing is exactly the waits before your steps through it, with any wait that the tune cuts short. A wait begins when you asked for the step, or at your last fare or step if that's earlier, so all the time that you lean for a step that you take is charged, fares or not. Asking again for the same way changes nothing, and any other steering withdraws your asking. No beat is blamed twice. The crossing that's picked as the worst has the largest total, and in a tie it's the one that you waited for first.
-- A pause holds the round, and without one each beat plays it on. A restart gives the same level from its start, with nobody paid and no time lost. You can only go on to the next tune after a round, and the tunes come in order.
+- A pause holds the round, and without one each beat plays it on. A restart gives the same level from its start, with nobody paid and no time lost. Apart from choosing one on the book's page, you can only go on to the next tune after a round, and the tunes come in order.
 - The old hand only plays after your round, on the same level, and always starts from the beginning, running. A pause holds it, and however it's paused, it keeps to the level's route and ends with every fare. Watching leaves your round and its waits as they were.
 - What's kept of any finished round has its fares and its time to spare, and playing it again on the same level gives the same steps, the same fares at the same beats, and the same end.
 - Your own round is entered once, on the beat that ends it, under its own fair and tune. No other beat enters anything. Watching, or opening, turning and closing the book, changes neither the game's copy of the book nor your round and its report.
