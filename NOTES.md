@@ -1,12 +1,9 @@
 # Notes
 
 ## Open questions
-SPEC.md and the tickets are silent on these, so each is a decision that the owner may want to change.
+Each of these is a decision that the owner may want to change.
 
-- **What if the book is deleted or replaced during a game?** The next round is compared with the file as it then stands. The game adds the bests that it has yet to save, and doesn't bring back the ones that were removed.
-- **What if a best that couldn't be saved ties with one that another game has saved since?** The saved one stays, though it's the younger, since a saved best is never lost.
-- **When does a game see another game's bests?** At its start, and whenever one of its own rounds ends. `b` and `y` don't read the file again.
-- **What if there's no home folder and no `--book`?** The game plays with an empty book, and every report says that it couldn't be saved.
+- **May a round that I take over from the old hand become my best?** The ticket for `t` says that it "goes into the book like any other round", but doesn't lift rule 13, and one `t` just before the old hand's last fare would make its win my best for good. So rule 13 stands. If the old hand played any beat of a round, it's a *helped* round, which never becomes a best. A round taken over from my best can, since I steered every beat of it.
 
 ## Rules that must always hold
 1. I only ever step to the next ring, straight through a gap. The rides do all my other traveling.
@@ -25,6 +22,8 @@ SPEC.md and the tickets are silent on these, so each is a decision that the owne
 14. A saved best is never lost or made worse, even by a crash or a second game.
 15. Reading the book or watching my best changes neither the book nor my round and its report.
 16. A book that's unreadable or damaged is never overwritten.
+17. Taking over moves nobody, takes no fare, and neither adds time nor uses any.
+18. If I take over and then steer just as the watched round would have, I get its steps, fares and time to spare.
 
 ## Other rules
 The owner has settled these:
@@ -32,6 +31,10 @@ The owner has settled these:
 - A rider is "alongside" when they're level with you, on your ring or on one next to it, within a reach of 2.5° to each side. A fare can be handed over a railing, so it needs no gap.
 - One route must reach all of a level's riders together.
 - It's enough that a whole crowd and freedom from panics are tested and not proved, so long as README.md says so.
+- If the book is deleted or replaced during a game, the next round is compared with the file as it then stands. The game adds the bests that it has yet to save, and doesn't bring back the ones that were removed.
+- If a best that couldn't be saved ties with one that another game has saved since, the saved one stays.
+- A game sees another game's bests at its start, and whenever one of its own rounds ends. `b` and `y` don't read the file again.
+- With no home folder and no `--book`, the game plays with an empty book, and every report says that it couldn't be saved.
 
 The rest:
 - A beat is a tenth of a second. A step takes one beat, in which no ride carries you.
@@ -51,7 +54,7 @@ The rest:
 - If two crossings cost the same, the report names the one that you waited for first.
 - You can go on to the next tune whether or not you took every fare. After the sixth comes the first tune of the next fair.
 - Where two things share a cell, the collector hides a rider who has paid, and anyone hides a gap. But the report's mark hides whoever stopped in its cell.
-- While you watch, `p` holds the old hand, or your best, and the organ. Another `p` or any steering key lets it go on, and no key steers it. `v`, `y`, `b`, `r`, `n` and `q` work during the pause.
+- While you watch, `p` holds the old hand, or your best, and the organ. Another `p` or any steering key lets it go on, and no key steers it. `t`, `v`, `y`, `b`, `r`, `n` and `q` work during the pause.
 - Every watching starts from the beginning, and running. Once it has finished, its closing line stays, whatever `p` does.
 - A window that's too small pauses whatever is playing, and takes no key but `q`.
 - The organ makes no sound.
@@ -64,3 +67,10 @@ The book:
 - The page fills the window. ← and → stop at the lowest and highest of the book's fairs and the present one. Closing it leaves the game paused.
 - Choosing a tune on the page always sets it up afresh, even the one that you're playing.
 - The evening's total adds up the fares of the fair's bests. Once all six are won, it reads like `Evening: 122 fares, 60.0 s to spare`.
+
+Taking over:
+- A step stands only if its gap is already lit. One that my best asked for at 40.0 lights up at 39.9.
+- "Your turn." outlasts the book's page and a window that's too small. Before the first beat, it replaces the advice on starting.
+- The waits from before I took over are those that the watched round had. But a best that was saved before there was a `t` doesn't record an asking that was withdrawn and renewed within one beat, so that wait runs from the first asking.
+- Where a helped round would have been a best, its report says "Helped, so it isn't a best." In every other way it's a finished round: it becomes my last fair, reads the book again and saves any unsaved bests.
+- If the book has lost this level's best by the end of a helped round, `y` does nothing and isn't listed.
