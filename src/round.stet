@@ -6,7 +6,7 @@ import ./waits { Beat, Waits }
 // `lean` is the way that the player has asked to step. It's kept until a gap comes, so that a step
 // doesn't depend on hitting one beat, and `leaned` is how many beats ago they asked. `paid_at` has
 // the beat at which each of the level's riders paid, if they have. `leans` has the lean that each
-// beat so far was played with.
+// beat so far was played with, and `asked_at` the beats that began with a fresh one.
 pub type Round {
   pub readonly level: Level,
   pub readonly beat: Size = 0,
@@ -16,6 +16,7 @@ pub type Round {
   pub readonly paid_at: List<Size?>,
   pub readonly waits: Waits = Waits.new(),
   pub readonly leans: List<Way?> = [],
+  pub readonly asked_at: List<Size> = [],
 }
   claim @paid_at.size == @level.riders.size
   claim @beat <= @level.beats()
@@ -194,6 +195,7 @@ pub fn Round.tick(edit self) {
   crossing = if @lean is some(way) { @level.fair.gap_beside(@spot, way) } else { none }
   @spot = @level.fair.next_spot(@spot, @lean)
   @leans.push(@lean)
+  if @lean is not none and @leaned == 0 { @asked_at.push(@beat) }
   @beat += 1
   if crossing is not none { @lean = none }
 

@@ -14,7 +14,8 @@ pub type Takings {
 
 pub Takings is Bytes
 
-// The collector leaned this way from this beat until the next change.
+// The collector leaned this way from this beat until the next change. A change to the same way is
+// an asking that was withdrawn and renewed between two beats, which matters only to the waits.
 data LeanChange { beat: Size, lean: Way? }
 
 fn lean_at(changes: [LeanChange], beat: Size) -> Way? {
@@ -33,7 +34,9 @@ pub fn Takings.of(played: Round) -> Takings {
 
   var changes = List<LeanChange>()
   for beat, lean in played.leans {
-    if lean != lean_at(changes, beat) { changes.push(LeanChange { beat, lean }) }
+    if lean != lean_at(changes, beat) or played.asked_at.has(beat) {
+      changes.push(LeanChange { beat, lean })
+    }
   }
 
   Takings {
@@ -56,6 +59,7 @@ pub fn Takings.is_better_than(self, other: Takings) -> Bool {
 
 // Plays one beat of `shown` as the player did.
 pub fn Takings.replay_beat(self, edit shown: Round) {
+  if @changes.any(change => change.beat == shown.beat) { shown.lean_toward(none) }
   shown.lean_toward(lean_at(@changes, shown.beat))
   shown.tick()
 }

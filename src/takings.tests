@@ -13,19 +13,31 @@ fn expect_same_replay(take played: Round, moves: [Move]) {
       played.tick()
       takings.replay_beat(edit shown)
       expect (shown.beat, shown.spot, shown.lean) == (played.beat, played.spot, played.lean)
+      expect shown.leaned == played.leaned
     }
   }
 
   while not played.is_over() { played.tick() }
   while not shown.is_over() { takings.replay_beat(edit shown) }
   expect shown.leans == played.leans and shown.paid_at == played.paid_at
+  expect shown.waits.lost.entry_list() == played.waits.lost.entry_list()
   expect (shown.fares(), shown.level.beats() - shown.beat) == (takings.fares, takings.spare_beats)
 }
 
-test "a replay has the round's steps, fares and time to spare" (moves: List<Move>) {
+test "a replay has the round's steps, fares, waits and time to spare" (moves: List<Move>) {
   for chosen in levels { expect_same_replay(Round.new(chosen), moves) }
 
   // This level is often won.
+  expect_same_replay(Round.new(samples.level_of([samples.near_rider, samples.far_rider])), moves)
+}
+
+test "a replay withdraws an asking that was renewed within the beat" {
+  moves = [
+    Move { way: :inward, beats: 30 },
+    Move { way: none, beats: 0 },
+    Move { way: :inward, beats: 0 },
+  ]
+
   expect_same_replay(Round.new(samples.level_of([samples.near_rider, samples.far_rider])), moves)
 }
 
