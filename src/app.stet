@@ -14,12 +14,13 @@ pub data Demonstration { hand: Hand, round: Round }
 
 // A round begins paused, so that the player can look the fair over. A pause holds a `demonstration`
 // too. `entry` is what came of entering the finished round in the book, and `page` is the fair
-// that the book is open at.
+// that the book is open at. `is_just_taken_over` lasts until the player first lets the round go on.
 pub type App {
   pub readonly seed: u32,
   pub readonly tune: Tune,
   pub readonly round: Round,
   pub readonly is_paused: Bool = true,
+  pub readonly is_just_taken_over: Bool = false,
   pub readonly demonstration: Demonstration? = none,
   pub readonly shelf: Shelf,
   pub readonly entry: Entry? = none,
@@ -36,13 +37,15 @@ pub type App {
     is_on_route(shown.round) and (shown.round.has_every_fare() or not shown.round.is_over())
   }
 
+  claim if @is_just_taken_over { @is_paused and not @round.is_over() }
+
   // Once a round has been entered, there's a best to watch.
   claim if @entry is not none {
     @round.is_over() and @shelf.book.best(@seed, @tune) is not none
   }
 
   // A finished round, and so its report, is kept until the player asks for another.
-  claim every pub method except [retry, next_tune, choose_tune] {
+  claim every pub method except [retry, take_over, next_tune, choose_tune] {
     if (old @round).is_over() { identical(@round, old @round) and @entry == old @entry }
   }
 
@@ -58,6 +61,7 @@ spec fn is_ready(app: App, seed: u32, tune: Tune) -> Bool {
   round = app.round
   (app.seed, app.tune) == (seed, tune)
     and app.is_paused
+    and not app.is_just_taken_over
     and app.demonstration is none
     and app.entry is none
     and app.page is none
@@ -155,6 +159,26 @@ pub fn App.toggle_demonstration(edit self, hand: Hand) {
   }
 }
 
+pub fn App.can_take_over(self) -> Bool {
+  @page is none
+    and @demonstration is some(shown)
+    and shown.hand is :your_best
+    and not shown.round.is_over()
+}
+
+// Makes the round that's being watched the player's own.
+pub fn App.take_over(edit self) {
+  // Nobody moves, nobody pays, no time is added or used, and the lean and the waits stand.
+  claim identical(@shown(), (old self).shown())
+
+  if not @can_take_over() { return }
+  shown = @demonstration.take() else panic("there's a round to take over")
+  @round = shown.round
+  @is_paused = true
+  @is_just_taken_over = true
+  @entry = none
+}
+
 // Steering also starts the organ. That's all that it does to the old hand.
 pub fn App.steer(edit self, way: Way?) {
   claim not @is_paused and identical(@demonstration, old @demonstration)
@@ -168,13 +192,15 @@ pub fn App.steer(edit self, way: Way?) {
   claim @round.leaned == if @round.lean == old @round.lean { old @round.leaned } else { 0 }
 
   @round.lean_toward(way)
-  @is_paused = false
+  @set_paused(false)
 }
 
 pub fn App.set_paused(edit self, is_paused: Bool) {
-  claim identical(self, App { ..old self, is_paused })
+  claim identical(self, App { ..old self, is_paused, is_just_taken_over: @is_just_taken_over })
+  claim @is_just_taken_over == (old @is_just_taken_over and is_paused)
 
   @is_paused = is_paused
+  if not is_paused { @is_just_taken_over = false }
 }
 
 pub fn App.retry(edit self) {
@@ -182,6 +208,7 @@ pub fn App.retry(edit self) {
 
   @round = Round.new(@round.level)
   @is_paused = true
+  @is_just_taken_over = false
   @demonstration = none
   @entry = none
   @page = none

@@ -30,7 +30,7 @@ pub fn show(state: App) {
     ui.label("")
     ui.text(commentary(shown, state.is_paused))
     ui.spacer()
-    keys("p pause")
+    keys(if state.can_take_over() { "p pause   t take over" } else { "p pause" })
     keys("v or y back to your report")
     keys("n next tune   b book")
     keys("r try again   q quit")
@@ -103,6 +103,7 @@ fn legend() {
 }
 
 fn advice(state: App) -> Text {
+  if state.is_just_taken_over { return "Your turn." }
   if state.is_paused and state.round.beat == 0 {
     return "Riders on the next ring pay as they pass you. Press ↑ or Space to start the organ."
   }

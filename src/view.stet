@@ -41,6 +41,7 @@ fn handle_keys(edit app: App) {
   if is_pressed(:char('r')) { app.retry() }
   if is_pressed(:char('v')) { app.toggle_demonstration(:old_hand) }
   if is_pressed(:char('y')) { app.toggle_demonstration(:your_best) }
+  if is_pressed(:char('t')) { app.take_over() }
   if is_any_pressed([:char('n'), :enter]) { app.next_tune() }
   if is_pressed(:char('b')) { app.open_book() }
 }

@@ -121,6 +121,7 @@ type Situation =
   | watching
   | studying
   | reliving
+  | taking_over
   | reading
 
 // After the start, the collector is on the second ring, which has a way in and a way out.
@@ -131,12 +132,13 @@ fn app_in(situation: Situation) -> App {
   while app.round.spot.ring == :gallopers { app.tick() }
   if situation is :leaning { app.steer(:inward) }
   if situation is :paused { app.set_paused(true) }
-  if situation is :reporting | :watching | :studying | :reliving {
+  if situation is :reporting | :watching | :studying | :reliving | :taking_over {
     while not app.round.is_over() { app.tick() }
   }
 
   if situation is :watching | :studying { app.toggle_demonstration(:old_hand) }
-  if situation is :reliving { app.toggle_demonstration(:your_best) }
+  if situation is :reliving | :taking_over { app.toggle_demonstration(:your_best) }
+  if situation is :taking_over { app.take_over() }
   if situation is :studying { app.set_paused(true) }
   if situation is :reading { app.open_book() }
   app
@@ -166,6 +168,7 @@ fn after_key(take app: App, key: Str) -> App {
     "b" => app.open_book()
     "v" => app.toggle_demonstration(:old_hand)
     "y" => app.toggle_demonstration(:your_best)
+    "t" => app.take_over()
     "n" | "\r" => app.next_tune()
     else => {}
   }
@@ -313,6 +316,7 @@ table Keystroke | bytes: Str {
   retry         | "r"
   watch         | "v"
   relive        | "y"
+  take_over     | "t"
   book          | "b"
 }
 
@@ -437,6 +441,10 @@ test "the sidebar ends with the keys that are of use" {
       "@ you $ fare & both ◇ gap ↑ in ↓ out Space stay p pause r restart b book q quit",
     ),
     (
+      Situation.taking_over,
+      "@ you $ fare & both ◇ gap ↑ in ↓ out Space stay p pause r restart b book q quit",
+    ),
+    (
       Situation.reporting,
       "v watch the old hand do it y watch your best n next tune b book r try again q quit",
     ),
@@ -446,7 +454,7 @@ test "the sidebar ends with the keys that are of use" {
     ),
     (
       Situation.reliving,
-      "p pause v or y back to your report n next tune b book r try again q quit",
+      "p pause t take over v or y back to your report n next tune b book r try again q quit",
     ),
     (Situation.reading, "← lower fair → higher fair 1 to 6 play that tune b close the book q quit"),
     (
@@ -822,4 +830,108 @@ test "the longest report, a best's closing line and the page fit the smallest wi
     screen = player.screen()
     expect screen.contains(text) and screen.contains("q quit") and not screen.contains("…")
   }
+}
+
+fn after_slow_win() -> Player {
+  var player = Player.new(4, :daisy_bell)
+  player.play_inward_at([550, 500, 400, 200, 150])
+  player.expect_best("all, 12.9 s to spare", is_new: true)
+  player
+}
+
+fn Player.expect_standing(edit self, ride: Str, fares: Int) {
+  expect @words().contains("@ {ride}") and @words().contains("Fares {fares} of")
+}
+
+test "t takes over a paused best, and the report covers the whole tune" {
+  var player = Player.new(4, :galop)
+  player.play(up)
+  player.press("y")
+  player.press_at(310, "p")
+  seen = (player.strip(0, 49), copy player.sidebar()[..15])
+  player.press("t")
+  player.wait(5)
+  expect (player.strip(0, 49), copy player.sidebar()[..15]) == seen
+  expect player.words().contains("Organ 31.0 s") and player.sidebar()[15] == "Your turn."
+  player.expect_standing("Gondolas", 4)
+  player.press("p")
+  player.press_at(200, "p")
+  expect player.sidebar()[15] == "Paused."
+  player.press("p")
+  player.expect_report("1.0 s at the 1 o'clock")
+  expect player.words().contains("You collected 14 fares.")
+  player.expect_best("14 of 32", is_new: false)
+}
+
+test "a best that's taken over and bettered is a new best, which plays from the top" {
+  var player = after_slow_win()
+  player.press("y")
+  player.press_at(320, "T")
+  player.expect_standing("Cockerels", 8)
+  player.press("p")
+  player.press_at(300, up)
+  player.press_at(200, up)
+  player.wait_for_end()
+  expect player.words().contains(
+    "You collected 10 fares. A new best! Most time lost waiting"
+      + " 3.9 s at the 8 o'clock gap between the Teacups and the Swans"
+  )
+
+  player.expect_best("all, 17.3 s to spare", is_new: true)
+
+  player = Player.new(4, :daisy_bell)
+  player.play(" ")
+  player.press("y")
+  expect player.words().contains("Organ 59.0 s")
+  player.watch_to_end()
+  expect player.words().contains("Your best took every fare, with 17.3 s to spare.")
+}
+
+test "a step that was asked for before taking over stands, and can be withdrawn" {
+  var player = after_slow_win()
+  for (key, ride, fares) in [("p", "Cockerels", 9), (" ", "Dragons", 7)] {
+    player.press("y")
+    player.press_at(390, "t")
+    player.expect_standing("Dragons", 7)
+    player.expect_picture(copy player.app.round, Gap { railing: :third, hour: 8 })
+    player.press(key)
+    player.wait_for_end()
+    expect player.app.round.spot.ring.title == ride
+    expect player.words().contains("You collected {fares} fares.")
+    player.expect_best("all, 12.9 s to spare", is_new: false)
+  }
+}
+
+test "it stays your turn through the book, idle keys and a small window, and r restarts" {
+  var player = after_slow_win()
+  changes = Fs.changes_tried
+  player.press("y")
+  player.press_at(320, "T")
+  held = player.screen()
+  expect held.contains("Organ  32.0 s") and held.contains("Your turn.")
+  for keys in ["bb", "v", "y", "n", "t"] {
+    player.press(keys)
+    player.wait(2)
+    expect player.screen() == held
+  }
+
+  player.session.resize((75, 24))
+  player.wait(2)
+  player.session.resize((80, 24))
+  expect player.screen() == held
+
+  player.press("r")
+  player.wait(2)
+  expect player.words().contains("Fares 0 of 10 Organ 59.0 s")
+  expect player.words().contains("start the organ") and Fs.changes_tried == changes
+  player.expect_best("all, 12.9 s to spare", is_new: false)
+}
+
+test "it's your turn only until p or a steering key first lets the round go on" {
+  var player = Player { app: app_in(:taking_over), session: ui.Session.new((80, 24)) }
+  expect player.sidebar()[15] == "Your turn."
+  player.press(each("p", " ", up, down))
+  player.wait(1)
+  player.press("p")
+  expect player.app.round.beat == 1 and player.sidebar()[15] == "Paused."
 }
