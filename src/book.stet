@@ -42,6 +42,13 @@ pub fn Book.enter(edit self, seed: u32, tune: Tune, round: Takings) -> Bool {
   true
 }
 
+// Records the fair of a round that can't be a best.
+pub fn Book.visit(edit self, seed: u32) {
+  claim identical(self, Book { ..old self, last_fair: seed })
+
+  @last_fair = seed
+}
+
 // Enters each of a later book's bests, and takes its last fair.
 pub fn Book.enter_all(edit self, other: Book) {
   claim every key, best in other.bests {

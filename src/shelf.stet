@@ -57,6 +57,21 @@ pub fn Shelf.enter(edit self, seed: u32, tune: Tune, round: Takings) -> Entry {
   Entry { is_new_best, is_saved }
 }
 
+// Does the rest of what `enter` does, for a round that can't be a best. Returns whether the book
+// was saved.
+pub fn Shelf.visit(edit self, seed: u32) -> Bool {
+  claim identical(@unsaved.bests, old @unsaved.bests) or (result and @unsaved.bests.is_empty())
+
+  var standing = read_book(@place) catch _ { copy @book.value }
+  @unsaved.visit(seed)
+  is_saved = save(@place, @unsaved, edit standing)
+
+  standing.enter_all(@unsaved)
+  @book = Frozen.of(standing)
+  if is_saved { @unsaved = Book.new() }
+  is_saved
+}
+
 // Returns whether the additions were saved. If it gets its turn at the file, it sets `found` to
 // what that held.
 fn save(place: Place, additions: Book, edit found: Book) -> Bool {
