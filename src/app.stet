@@ -15,10 +15,12 @@ pub data Demonstration { hand: Hand, round: Round }
 // A round begins paused, so that the player can look the fair over. A pause holds a `demonstration`
 // too. `entry` is what came of entering the finished round in the book, and `page` is the fair
 // that the book is open at. `is_just_taken_over` lasts until the player first lets the round go on.
+// A round `is_helped` if the old hand played any beat of it.
 pub type App {
   pub readonly seed: u32,
   pub readonly tune: Tune,
   pub readonly round: Round,
+  pub readonly is_helped: Bool = false,
   pub readonly is_paused: Bool = true,
   pub readonly is_just_taken_over: Bool = false,
   pub readonly demonstration: Demonstration? = none,
@@ -39,14 +41,24 @@ pub type App {
 
   claim if @is_just_taken_over { @is_paused and not @round.is_over() }
 
-  // Once a round has been entered, there's a best to watch.
+  // Once a round has been entered, there's a best to watch. Only a helped round can leave none, if
+  // the book was deleted meanwhile.
   claim if @entry is not none {
-    @round.is_over() and @shelf.book.best(@seed, @tune) is not none
+    @round.is_over() and (@is_helped or @shelf.book.best(@seed, @tune) is not none)
+  }
+
+  claim if @demonstration is some(shown) and shown.hand is :your_best {
+    @shelf.book.best(@seed, @tune) is not none
   }
 
   // A finished round, and so its report, is kept until the player asks for another.
   claim every pub method except [retry, take_over, next_tune, choose_tune] {
     if (old @round).is_over() { identical(@round, old @round) and @entry == old @entry }
+  }
+
+  // Help is never forgotten while its round lasts.
+  claim every pub method except [retry, take_over, next_tune, choose_tune] {
+    @is_helped == old @is_helped
   }
 
   // The book changes only as the player's own round ends.
@@ -60,6 +72,7 @@ pub type App {
 spec fn is_ready(app: App, seed: u32, tune: Tune) -> Bool {
   round = app.round
   (app.seed, app.tune) == (seed, tune)
+    and not app.is_helped
     and app.is_paused
     and not app.is_just_taken_over
     and app.demonstration is none
@@ -107,14 +120,21 @@ pub fn App.tick(edit self) {
     @demonstration is none
   }
 
-  // The player's round is entered on the beat that ends it, and nothing else ever is.
-  claim if @round.is_over() and not (old @round).is_over() {
+  // The player's round is entered on the beat that ends it, and nothing else ever is. A best is the
+  // player's own from start to end, so the book is told no more of a helped round than its fair.
+  claim if not @round.is_over() or (old @round).is_over() {
+    Shelf.enter never called and Shelf.visit never called and identical(@shelf, old @shelf)
+  } else if @is_helped {
+    Shelf.enter never called
+      and Shelf.visit.calls.size == 1
+      and any Shelf.visit(_, seed) returned is_saved {
+        seed == @seed and @entry == Entry { is_new_best: false, is_saved }
+      }
+  } else {
     Shelf.enter.calls.size == 1
       and any Shelf.enter(_, seed, tune, entered) returned entry {
         (seed, tune) == (@seed, @tune) and entered == Takings.of(@round) and @entry == entry
       }
-  } else {
-    Shelf.enter never called and identical(@shelf, old @shelf)
   }
 
   if @is_paused { return }
@@ -128,12 +148,24 @@ pub fn App.tick(edit self) {
     }
   } else if not @round.is_over() {
     @round.tick()
-    if @round.is_over() { @entry = @shelf.enter(@seed, @tune, Takings.of(@round)) }
+    if not @round.is_over() { return }
+    @entry = if @is_helped {
+      Entry { is_new_best: false, is_saved: @shelf.visit(@seed) }
+    } else {
+      @shelf.enter(@seed, @tune, Takings.of(@round))
+    }
   }
 }
 
 // The player's best at this level.
 pub fn App.best(self) -> read Takings? { @shelf.book.best(@seed, @tune) }
+
+// Whether it's only the old hand's help that kept the round from being the best.
+pub fn App.is_denied_best(self) -> Bool {
+  @is_helped
+    and @round.is_over()
+    and (@best() is not some(best) or Takings.of(@round).is_better_than(best))
+}
 
 // The round that's on the screen.
 pub fn App.shown(self) -> read Round {
@@ -143,7 +175,10 @@ pub fn App.shown(self) -> read Round {
 // The route is only given away once the player has had their go. Either hand ends a demonstration.
 pub fn App.toggle_demonstration(edit self, hand: Hand) {
   claim identical(self, App { ..old self, demonstration: @demonstration, is_paused: @is_paused })
-  claim (@demonstration is not none) == (@round.is_over() and old @demonstration is none)
+  claim (@demonstration is not none)
+    == (@round.is_over()
+      and old @demonstration is none
+      and (hand is :old_hand or @best() is not none))
   claim if @demonstration is some(shown) {
     shown.hand == hand and shown.round.beat == 0 and shown.round.fares() == 0
   }
@@ -151,7 +186,7 @@ pub fn App.toggle_demonstration(edit self, hand: Hand) {
   // Every watching starts running, and no other pause is ended.
   claim @is_paused == (old @is_paused and @demonstration is none)
 
-  if @round.is_over() and @demonstration is none {
+  if @round.is_over() and @demonstration is none and (hand is :old_hand or @best() is not none) {
     @demonstration = Demonstration { hand, round: Round.new(@round.level) }
     @is_paused = false
   } else {
@@ -160,10 +195,7 @@ pub fn App.toggle_demonstration(edit self, hand: Hand) {
 }
 
 pub fn App.can_take_over(self) -> Bool {
-  @page is none
-    and @demonstration is some(shown)
-    and shown.hand is :your_best
-    and not shown.round.is_over()
+  @page is none and @demonstration is some(shown) and not shown.round.is_over()
 }
 
 // Makes the round that's being watched the player's own.
@@ -173,6 +205,7 @@ pub fn App.take_over(edit self) {
 
   if not @can_take_over() { return }
   shown = @demonstration.take() else panic("there's a round to take over")
+  @is_helped = shown.hand is :old_hand and shown.round.beat > 0
   @round = shown.round
   @is_paused = true
   @is_just_taken_over = true
@@ -207,6 +240,7 @@ pub fn App.retry(edit self) {
   claim @round.level == old @round.level and is_ready(self, old @seed, old @tune)
 
   @round = Round.new(@round.level)
+  @is_helped = false
   @is_paused = true
   @is_just_taken_over = false
   @demonstration = none

@@ -35,10 +35,10 @@ pub fn show(state: App) {
     keys("n next tune   b book")
     keys("r try again   q quit")
   } else if state.round.is_over() {
-    report(state.round, state.entry)
+    report(state.round, state.entry, state.is_denied_best())
     ui.spacer()
     keys("v watch the old hand do it")
-    keys("y watch your best")
+    if state.best() is not none { keys("y watch your best") }
     keys("n next tune   b book")
     keys("r try again   q quit")
   } else {
@@ -130,9 +130,10 @@ fn commentary(shown: Demonstration, is_paused: Bool) -> Text {
   "{who} took every fare, with {seconds(played.level.beats() - played.beat)} to spare."
 }
 
-fn report(shown: Round, entry: Entry?) {
+fn report(shown: Round, entry: Entry?, is_denied_best: Bool) {
   ui.label(if shown.has_every_fare() { "Every fare!" } else { "The tune is over." }, style: heading)
   ui.text("You collected {fares(shown.fares())}.")
+  if is_denied_best { ui.label("Helped, so it isn't a best.") }
   if entry is some(entered) {
     if entered.is_new_best { ui.label("A new best!", style: heading) }
     if not entered.is_saved {

@@ -1,8 +1,10 @@
+import io
 import system { FakeDisk }
 import ./app { Hand }
 import ./designer { Tune }
 import ./fair { Ring, Seat, Way }
 import ./round { Round }
+import ./samples { Move }
 import ./shelf { Shelf }
 
 with Fs, Disk, FileInfo, FileControl = FakeDisk.new()
@@ -450,7 +452,7 @@ test "the sidebar ends with the keys that are of use" {
     ),
     (
       Situation.watching,
-      "p pause v or y back to your report n next tune b book r try again q quit",
+      "p pause t take over v or y back to your report n next tune b book r try again q quit",
     ),
     (
       Situation.reliving,
@@ -459,7 +461,7 @@ test "the sidebar ends with the keys that are of use" {
     (Situation.reading, "← lower fair → higher fair 1 to 6 play that tune b close the book q quit"),
     (
       Situation.studying,
-      "p pause v or y back to your report n next tune b book r try again q quit",
+      "p pause t take over v or y back to your report n next tune b book r try again q quit",
     ),
   )
 
@@ -934,4 +936,130 @@ test "it's your turn only until p or a steering key first lets the round go on" 
   player.wait(1)
   player.press("p")
   expect player.app.round.beat == 1 and player.sidebar()[15] == "Paused."
+}
+
+test "t takes over from the old hand, which steers no more" {
+  var player = after_slow_win()
+  player.press("v")
+  player.press_at(400, "t")
+  player.expect_standing("Cockerels", 7)
+  player.press(" ")
+  player.wait_for_end()
+  expect player.words().contains(
+    "You collected 9 fares. Most time lost waiting"
+      + " 4.1 s at the 5 o'clock gap between the Cockerels and the Dragons"
+  )
+
+  player.expect_best("all, 12.9 s to spare", is_new: false)
+}
+
+fn Player.expect_no_taking_over(edit self) {
+  before = (@screen(), summary(@app))
+  @press("tT")
+  expect (@screen(), summary(@app)) == before and not before.0.contains("take over")
+}
+
+test "t is listed, and works, only while a watched round is on the screen and hasn't ended" {
+  var player = Player.new(4, :galop)
+  player.session.resize((76, 22))
+  for key in [" ", "p", "p"] {
+    player.expect_no_taking_over()
+    player.press(key)
+    player.wait(2)
+  }
+
+  player.wait_for_end()
+  player.expect_no_taking_over()
+  player.press(each("v", "y"))
+  screen = player.screen()
+  expect screen.contains("t take over") and screen.contains("q quit") and not screen.contains("…")
+  player.press("b")
+  player.expect_no_taking_over()
+  player.press("b")
+  expect player.app.demonstration is not none and player.screen().contains("Paused.")
+  player.press("p")
+  player.watch_to_end()
+  player.expect_no_taking_over()
+}
+
+// Lets the old hand play this many beats, and then goes on just as it would have.
+fn Player.finish_for_old_hand(edit self, beats: Size) {
+  @press("v")
+  for _ in 0..beats { @app.tick() }
+  @press("t")
+  @copy_old_hand()
+}
+
+test "a round isn't a best if the old hand played any beat of it" {
+  var player = Player.new(4, :galop)
+  player.play(" ")
+
+  // The old hand's last fare comes with its 340th beat.
+  player.finish_for_old_hand(each(1, 339))
+  expect player.words().contains("You collected 32 fares. Helped, so it isn't a best. Most time")
+  player.expect_best("7 of 32", is_new: false)
+  var later = Player.new(4, :galop)
+  later.expect_best("7 of 32", is_new: false)
+}
+
+test "after a helped round, one that's all your own can be a best" {
+  var player = Player.new(4, :galop)
+  player.play(" ")
+  player.finish_for_old_hand(100)
+  player.press(each("r", "yt", "vt", "b6"))
+  player.copy_old_hand()
+  player.expect_best("all, 1.0 s to spare", is_new: true)
+  expect not player.words().contains("Helped")
+}
+
+test "if the book is deleted during a helped round, there's no best to watch" {
+  var player = Player.new(4, :galop)
+  player.play(" ")
+  io.remove("book")
+  player.finish_for_old_hand(100)
+  player.expect_best("none yet", is_new: false)
+  report = player.screen()
+  player.press("y")
+  player.wait(2)
+  expect player.screen() == report and not report.contains("y watch")
+}
+
+test "a helped round's longest report fits the smallest window" {
+  var player = Player.new(u32.max_value(), :gladiators)
+  player.session.resize((min_columns, min_rows))
+  Fs.free_bytes = 0
+  player.play(" ")
+  player.finish_for_old_hand(100)
+  screen = player.screen()
+  expect screen.contains("Helped, so it isn't a best.") and screen.contains("couldn't be saved.")
+  expect screen.contains("q quit") and not screen.contains("…")
+}
+
+test "taking over at any beat, and steering the same way, gives the watched round" (
+  moves: List<Move>,
+  hand: Hand,
+  moment: u16,
+) {
+  var app = App.new(4, :galop, Shelf.open(:nowhere))
+  for move in moves {
+    app.steer(move.way)
+    for _ in 0..move.beats { app.tick() }
+  }
+
+  app.set_paused(false)
+  while not app.round.is_over() { app.tick() }
+  var watched = if hand is :your_best { copy app.round } else { Round.new(app.round.level) }
+  while not watched.is_over() { watched.follow_route() }
+
+  app.toggle_demonstration(hand)
+  for _ in 0..moment % watched.beat { app.tick() }
+  app.take_over()
+  expect app.round.beat == moment % watched.beat
+  while not app.round.is_over() {
+    app.steer(watched.leans[app.round.beat])
+    app.tick()
+  }
+
+  expect app.round.leans == watched.leans and app.round.paid_at == watched.paid_at
+  expect (app.round.beat, app.round.spot) == (watched.beat, watched.spot)
 }
