@@ -98,6 +98,7 @@ pub fn App.tick(edit self) {
   claim if not @is_paused and not (old @round).is_over() {
     @round.beat == old @round.beat + 1
       and @round.spot == @round.level.fair.next_spot(old @round.spot, old @round.lean)
+      and @round.leans == old @round.leans + [old @round.lean]
   }
 
   // The player's lean is kept until its step, and is good for only the one.
@@ -203,6 +204,20 @@ pub fn App.take_over(edit self) {
   // Nobody moves, nobody pays, no time is added or used, and the lean and the waits stand.
   claim identical(@shown(), (old self).shown())
 
+  claim if old @page is none
+      and old @demonstration is some(watched)
+      and not watched.round.is_over() {
+    identical(@round, watched.round)
+      and @is_paused
+      and @is_just_taken_over
+      and @demonstration is none
+      and @entry is none
+      and @page is none
+      and @is_helped == (watched.hand is :old_hand and not @round.leans.is_empty())
+  } else {
+    identical(self, old self)
+  }
+
   if not @can_take_over() { return }
   shown = @demonstration.take() else panic("there's a round to take over")
   @is_helped = shown.hand is :old_hand and shown.round.beat > 0
@@ -216,6 +231,7 @@ pub fn App.take_over(edit self) {
 pub fn App.steer(edit self, way: Way?) {
   claim not @is_paused and identical(@demonstration, old @demonstration)
   claim @round.beat == old @round.beat and @round.spot == old @round.spot
+  claim @round.leans == old @round.leans
   claim @round.paid_at == old @round.paid_at and identical(@round.waits, old @round.waits)
   claim if not @round.is_over() {
     has_ring = way is some(wanted) and @round.spot.ring.neighbor(wanted) is not none

@@ -82,6 +82,14 @@ pub proof fn start_can_be_played(chosen: Level, leans: [Way?], beats: Int) {
   if beats < leans.size { start_can_be_played(chosen, leans[..leans.size - 1], beats) }
 }
 
+// It makes no difference who steered which beats, so a round can be taken over at any of them.
+pub proof fn same_leans_give_same_round(watched: Round, played: Round) {
+  require played.level == watched.level and played.leans == watched.leans
+
+  claim played.spot == watched.spot and played.paid_at == watched.paid_at
+  claim played.beat == watched.beat and played.is_over() == watched.is_over()
+}
+
 pub fn Round.new(take chosen: Level) -> Round {
   claim result.level == chosen and result.spot == chosen.start and result.beat == 0
   claim result.fares() == 0 and result.lean is none and result.waits.history.is_empty()
