@@ -42,25 +42,49 @@ The book is `$XDG_STATE_HOME/carousel/book`. If that variable isn't set, it's `%
 If the book is unreadable or damaged at the start, the game names it and exits with status 1, and it never overwrites such a file. Move it away to begin a new one. If a save fails, the report says so, and the best is saved with the next round that can be.
 
 ## What's proved
-- In each beat, either your ring carries you, or you step one ring the way that you're leaning, straight through a gap. An open gap always lets you through, and a lean is good for one step. The gap that you're heading for is the first that your ride comes to.
-- Each ring has a speed of its own, and turns against its neighbors. A ring's places divide its circle evenly, and keep their order at every beat.
-- You start at the top of the outermost ring, with nobody alongside.
-- No level lists a place twice, so nobody can count as two fares.
-- Every level has a route from the start that takes every fare before the tune ends, when it's played by the game's own rules. The search for that route can't go on forever.
-- A person can copy that route: the key for each of its steps can be pressed up to half a second early, and gives the very same step.
-- At the end of each beat, the riders who are alongside and haven't paid do pay. Nobody else does, and nobody pays twice. Nobody on the next ring can slip past between two beats, whether you ride or step. The counts of fares, and of riders still to pay on each ring, are right.
-- A round lasts until the tune ends or everyone has paid, and after that neither a beat nor a lean changes it. Only a beat can move you or take a fare.
-- The time lost at each crossing is exactly the waits before your steps through it, with any wait that the tune cuts short. A wait begins when you asked for the step, or at your last fare or step if that's earlier, so all the time that you lean for a step that you take is charged, fares or not. Asking again for the same way changes nothing, and any other steering withdraws your asking. No beat is blamed twice. The crossing that's picked as the worst has the largest total, and in a tie it's the one that you waited for first.
-- A pause holds the round, and without one each beat plays it on. A restart gives the same level from its start, with nobody paid and no time lost. Apart from choosing one on the book's page, you can only go on to the next tune after a round, and the tunes come in order.
-- The old hand only plays after your round, on the same level, and always starts from the beginning, running. A pause holds it, and however it's paused, it keeps to the level's route and ends with every fare. Watching leaves your round and its waits as they were.
-- Taking over makes the watched round yours exactly as it stands, with its time, your place, its fares, its waits and any step that's been asked for, and pauses it. It changes nothing if you aren't watching, the watched round has ended or the book is open. From then on each beat is played with your own lean, and two rounds of a level with the same leans have the same steps, fares and end.
-- What's kept of any finished round has its fares and its time to spare, and playing it again on the same level gives the same steps, the same fares at the same beats, and the same end.
-- Your own round is entered once, on the beat that ends it, under its own fair and tune. If the old hand played any beat of it, the book is only told its fair. No other beat enters anything. Watching, or opening, turning and closing the book, changes neither the game's copy of the book nor your round and its report.
-- A round entered in a book becomes the best exactly when it's the first, has more fares, or has as many and more time to spare. No other best changes.
-- The bytes that a save makes from a book read back as one with each of that book's bests, or a better one. Getting the book from the file, and those bytes into it, is only tested.
-- Opening the book pauses the game at the present fair's page, and choosing a tune there sets it up for the fair shown. The first tune to win at a fair is the first whose best isn't a win.
+A *beat* is a tenth of a second. You're *leaning* from when you ask for a step until you take it or change your mind.
 
-The proofs stop at the game's state: they don't cover what's drawn, or which key does what. They're also about calls that return, so they don't rule out a panic. An index or a sum that isn't proved safe is checked at run time.
+The proofs stop at the game's state: they don't cover what's drawn, which key does what, or the book's file. Nor do they rule out a panic.
+
+### Moving and fares
+- In each beat, either your ring carries you, or you step one ring the way that you're leaning, straight through a gap.
+- One asking is good for one step. It's taken at the first gap that your ride comes to, and a gap always lets you through.
+- Each ring has a speed of its own, and turns against its neighbors. Its places divide its circle evenly, and always keep their order.
+- At the end of each beat, the riders who are alongside and haven't paid do pay. Nobody else does, and nobody pays twice.
+- Nobody on the next ring can slip past between two beats, whether you ride or step.
+- The counts of fares, and of riders still to pay on each ring, are right.
+- A round lasts until the tune ends or everyone has paid, and then nothing changes it. Within a round, only a beat can move you or take a fare.
+
+### Levels
+- You start at the top of the outermost ring, with nobody alongside.
+- No two riders have the same place, so nobody can count as two fares.
+- Every level has a route from the start that takes every fare before the tune ends. The search for it can't go on forever.
+- A person can copy that route: the key for each of its steps can be pressed up to half a second early, and gives the very same step.
+
+### Lost time
+- A wait begins when you asked for the step, or at your last fare or step if that's earlier. So a fare that you take while leaning doesn't shorten it.
+- Asking again for the same way changes nothing. Any other steering withdraws your asking.
+- The time lost at a crossing is the sum of the waits before your steps through it. If the tune ends while you're leaning toward it, that wait counts too. No beat counts twice.
+- The crossing that's picked as the worst has the largest sum. In a tie, it's the one that you waited for first.
+
+### Pausing, watching and taking over
+- A pause holds the round, and without one each beat plays it on.
+- A restart gives the same level from its start, with nobody paid and no time lost.
+- You can only go on to the next tune after a round, and the tunes come in order. The book's page is the one other way to change tune.
+- You can only watch after your round, on the same level, and it always starts from the beginning, running.
+- However the old hand is paused, it keeps to the level's route and ends with every fare.
+- Taking over makes the watched round yours, and pauses it. Its time, your place, its fares, its waits and any step that's been asked for all stay as they are.
+- Taking over does nothing if you aren't watching, the watched round has ended or the book is open.
+- Once you've taken over, only you steer. If you steer as the watched round did, you get its steps, fares and time to spare.
+- Watching, or opening, turning and closing the book, changes neither your round and its report nor the game's copy of the book.
+
+### The takings book
+- Your round is entered once, as it ends, under its own fair and tune. Nothing else is entered, and nor is a round of which the old hand played any beat.
+- A round that's entered in a book becomes the best exactly when it's the first, has more fares, or has as many and more time to spare. No other best changes. That it's compared with the book as the file has it, and so that "A new best!" is right, is only tested.
+- What's kept of a round has its fares and its time to spare. Playing it again on the same level gives the same steps, the same fares at the same beats, and the same end.
+- The book that a save prepares can be read back, and has each best of the book that the save found, or a better one. That it also has your new best is only tested.
+- Opening the book pauses the game at the present fair's page, and choosing a tune there sets it up for the fair shown.
+- The tune that's picked for you to come back to at a fair is the first whose best isn't a win.
 
 ## What's only tested
 - Where an hour's gap is, how wide it is, how far a ring carries things in a beat, and how near "alongside" is. The proofs take those as given.
@@ -68,7 +92,7 @@ The proofs stop at the game's state: they don't cover what's drawn, or which key
 - The picture. It's read back at four sizes and compared with where you, the riders and the gaps really are. The arrows, railings and stripes are checked at one size each. That every unpaid rider can be seen, except under the report's mark, is tested on generated fairs, plays and windows.
 - The sidebar and the report, which are compared with the round as it's played.
 - The keys. Every printable key, the arrows and Enter are tried before, during and after a round, and while the old hand plays or is paused, while your best plays, just after you take over, and on the book's page.
-- The book's file: where it is, that damage is noticed and left alone, and that no saved best is lost to a full or failing disk, a power cut, a kill or other games that save at the same time. The file has a checksum against damage, which wouldn't stop a forger.
+- The book's file: where it is, that a new best reaches it, that damage is noticed and left alone, and that no saved best is lost to a full or failing disk, a power cut, a kill or other games that save at the same time. The file has a checksum against damage, which wouldn't stop a forger.
 - That a best plays again with the waits that it had, so that they're right in your report after you take over.
 - That `y` plays the best of the level that you're on, the page's words, totals and turning, and coming back to your last fair.
 - That a book of 1,000 full fairs is quick to open, read and save.
