@@ -1,9 +1,7 @@
 # Notes
 
 ## Open questions
-Each of these is a decision that the owner may want to change.
-
-- **May a round that I take over from the old hand become my best?** The ticket for `t` says that it "goes into the book like any other round", but doesn't lift rule 13, and one `t` just before the old hand's last fare would make its win my best for good. So rule 13 stands. If the old hand played any beat of a round, it's a *helped* round, which never becomes a best. A round taken over from my best can, since I steered every beat of it.
+There are none.
 
 ## Rules that must always hold
 1. I only ever step to the next ring, straight through a gap. The rides do all my other traveling.
@@ -35,6 +33,9 @@ The owner has settled these:
 - If a best that couldn't be saved ties with one that another game has saved since, the saved one stays.
 - A game sees another game's bests at its start, and whenever one of its own rounds ends. `b` and `y` don't read the file again.
 - With no home folder and no `--book`, the game plays with an empty book, and every report says that it couldn't be saved.
+- A round of which the old hand played any beat is a *helped* round. It never becomes a best, and it's enough that the report says so.
+- A wait goes back to my last fare or step, even if I ask for the step on the tune's last beat.
+- An edited book with a correct checksum is believed.
 
 The rest:
 - A beat is a tenth of a second. A step takes one beat, in which no ride carries you.
