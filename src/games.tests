@@ -1,7 +1,7 @@
 // These tests run whole games, each as a process of its own, on one simulated machine.
 import tasks
 import extra/tui
-import server/scenarios { HostProcess, read_file_bytes, start_command, write_file }
+import server/scenarios { HostProcess, main_host, read_file_bytes, start_command, write_file }
 import ./main as carousel
 
 fn on_machine(variables: [Str] = ["HOME=/home/ann"], scene: fn()) {
@@ -89,5 +89,58 @@ test "three games share a book, and a kill loses nothing" with scenarios {
     second.type_text("q")
     wait_for(third, 30s, "You collected 3 fares.")
     press(start_game(""), "b", "Evening: 17 fares")
+  })
+}
+
+// Takes 14 fares while the book's folder is missing.
+fn game_with_unsaved_best() -> HostProcess {
+  game = start_game("--fair 4 --tune 6 --book m/book")
+  game.type_text("\x1b[A")
+  wait_for(game, 35.1s, "The book couldn't be saved.")
+  game
+}
+
+// What's left on the terminal once the game has given it back.
+fn last_words(game: HostProcess) -> Text {
+  (_, after) = game.terminal_output().cut_text("\x1b[?1049l")
+  var pane = tui.Pane.new(80, 24, 0)
+  _ = pane.push((after else panic("it didn't give the terminal back")).bytes)
+  pane.frame(0).text().trim()
+}
+
+test "leaving saves a best whose folder has been made since" with scenarios {
+  set_time_limit(120s)
+  (key, status) = each(("q", 0), ("\x03", 130))
+  on_machine(() => {
+    game = game_with_unsaved_best()
+    write_file("m/other", "")
+    game.type_text(key)
+    expect game.wait_for_exit(1s) == status and last_words(game) == ""
+    expect screen(start_game("--fair 4 --tune 6 --book m/book")).contains("Best   14 of 32")
+  })
+}
+
+test "leaving says so if a best still can't be saved" with scenarios {
+  set_time_limit(120s)
+  has_empty_book = each(false, true)
+  on_machine(() => {
+    game = game_with_unsaved_best()
+    if has_empty_book { write_file("m/book", "") }
+    game.type_text("q")
+    expect game.wait_for_exit(1s) == 1
+    expect last_words(game) == "carousel: the book couldn't be saved"
+    expect read_file_bytes("m/book")?.size == if has_empty_book { some(0) } else { none }
+    expect main_host().edit_disk(disk => disk.is_folder("m")) == has_empty_book
+  })
+}
+
+test "leaving in the middle of the first round writes nothing and says nothing" with scenarios {
+  on_machine(() => {
+    game = start_game("--fair 4 --tune 6" + each("", " --book m/book"))
+    game.type_text("\x1b[A")
+    wait_for(game, 4.05s, "Fares  4 of 32")
+    game.type_text("q")
+    expect game.wait_for_exit(1s) == 0 and last_words(game) == ""
+    expect main_host().edit_disk(disk => disk.changes_tried) == 0
   })
 }
