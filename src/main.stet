@@ -46,6 +46,24 @@ fn run_on_screen(edit app: App) -> ui.Ending {
   ending
 }
 
+// Runs the game until the player leaves, and returns the exit status.
+fn play(edit app: App) -> u8 {
+  // Nobody leaves an unsaved best behind without being told.
+  claim if app.shelf.has_unsaved_bests() {
+    result != 0
+      and any io.report(_, line) returned _ { line == "carousel: the book couldn't be saved" }
+  }
+
+  ending = run_on_screen(edit app) catch e {
+    return io.report(1, "carousel: can't use the terminal: {e}")
+  }
+
+  match ending {
+    :quit => 0
+    :interrupted => 130  // as a shell reports Ctrl-C
+  }
+}
+
 fn place_of_book(chosen: cli.File?) -> Place {
   if chosen is some(file) { return :file(file.path()) }
   folder = settings.path("XDG_STATE_HOME/carousel")
@@ -72,12 +90,5 @@ pub fn main() -> u8 {
 
   (seed, tune) = first_level(options, kept.book)
   var app = App.new(seed, tune, kept)
-  ending = run_on_screen(edit app) catch e {
-    return io.report(1, "carousel: can't use the terminal: {e}")
-  }
-
-  match ending {
-    :quit => 0
-    :interrupted => 130  // as a shell reports Ctrl-C
-  }
+  play(edit app)
 }

@@ -1,7 +1,7 @@
 // These tests run the real main on a fake terminal. Time is simulated, so waiting takes no time.
 import sockets { FakeSignals }
 import system { FakeDisk, FakeEnv, FakeLog, FakeStdin, FakeStdout }
-import unix { FakeTerminal }
+import unix { FakeTerminal, SignalKind }
 import ./samples { lost_round, won_round }
 
 with Env = FakeEnv.new(),
@@ -93,4 +93,72 @@ test "only a game with neither option goes back to the last fair, if it has a tu
   if number == "4321," { Random.below.answer_next(4321) }
   Stdin.after(1s, "q")
   expect main() == 0 and Stdout.out.contains(number) and Stdout.out.contains(title)
+}
+
+table Exit | keys: Str | signal: SignalKind? | status: u8 {
+  q        | "q"       | none                | 0
+  ctrl_c   | "\x03"    | none                | 130
+  sigterm  | ""        | :term               | 130
+  sigint   | ""        | :int                | 130
+  hangup   | ""        | :hup                | 130
+}
+
+type Trouble = full_disk | no_access
+
+fn set_trouble(trouble: Trouble?) {
+  Fs.free_bytes = if trouble == :full_disk { 0 } else { 1_000_000 }
+  Fs.denied = if trouble == :no_access { ["book"] } else { [] }
+}
+
+// There are few fairs and scores, so that rounds often meet. A helped round has no score.
+type Few = u32 where it <= 2
+data Finish { seed: Few, score: Few?, trouble: Trouble? }
+
+test "however you leave, your bests and your last fair are in the book, or you're told" (
+  finishes: List<Finish>,
+  last_trouble: Trouble?,
+) {
+  run_as_written()
+  exit = each(Exit.all)
+  scores = [lost_round(), won_round(300), won_round(301)]
+  var kept = Shelf.open(:file("book")), earned = Map<u32, Few>(), is_owed = false
+  for finish in finishes {
+    set_trouble(finish.trouble)
+    if finish.score is some(score) {
+      _ = kept.enter(finish.seed, :galop, scores[score])
+      if earned.get(finish.seed) is not some(best) or score > best {
+        earned[finish.seed] = score
+        is_owed = true
+      }
+    } else {
+      _ = kept.visit(finish.seed)
+    }
+
+    if finish.trouble is none { is_owed = false }
+  }
+
+  set_trouble(last_trouble)
+  changes = Fs.changes_tried
+  if exit.signal is some(signal) {
+    Signals.after(50ms, signal)
+  } else {
+    Stdin.after(50ms, exit.keys)
+  }
+
+  var app = App.new(4, :daisy_bell, kept)
+  status = play(edit app)
+  expect Terminal.mode is :normal and Signals.exit_signal == exit.signal
+  if is_owed and last_trouble is not none {
+    expect Log.lines == ["carousel: the book couldn't be saved"]
+    expect status == if exit is :q { 1 } else { exit.status }
+    return
+  }
+
+  expect Log.lines.is_empty() and status == exit.status
+  expect is_owed or Fs.changes_tried == changes
+  set_trouble(none)
+  saved = Shelf.open(:file("book")).book
+  expect saved.bests.size == earned.size
+  for seed, score in earned { expect saved.best(seed, :galop) == scores[score] }
+  if is_owed { expect saved.last_fair == finishes.last()?.seed }
 }

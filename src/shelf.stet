@@ -39,6 +39,8 @@ pub fn Shelf.open(take place: Place) -> Shelf {
   Shelf { book: Frozen.of(read_book(place)), place }
 }
 
+pub fn Shelf.has_unsaved_bests(self) -> Bool { not @unsaved.bests.is_empty() }
+
 // Compares a round with the book as it stands, and saves it along with any unsaved bests.
 pub fn Shelf.enter(edit self, seed: u32, tune: Tune, round: Takings) -> Entry {
   claim @book.best(seed, tune) is some(best) and not round.is_better_than(best)
