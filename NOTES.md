@@ -22,6 +22,7 @@ There are none.
 16. A book that's unreadable or damaged is never overwritten.
 17. Taking over moves nobody, takes no fare, and neither adds time nor uses any.
 18. If I take over and then steer just as the watched round would have, I get its steps, fares and time to spare.
+19. When I quit, each best that I've earned is in the book, or I'm told that it couldn't be saved.
 
 ## Other rules
 The owner has settled these:
@@ -63,6 +64,7 @@ The rest:
 The book:
 - The report adds "A new best!" if its round became the best, as a first one does. It adds "The book couldn't be saved." whenever the save fails, best or not.
 - A save fails if another game holds the book for more than two seconds, or if the book has become unreadable or damaged. If it can't be read, the round is compared with the book as this game last knew it.
+- The try at leaving saves my last fair along with the bests, by the rules of any save. With no unsaved best, leaving writes nothing and says nothing, even if my last fair is unsaved. A best counts as unsaved until one of this game's saves works, even if another game has beaten it.
 - An empty file is a damaged book. The game makes its usual folder at the first save, but makes no folder for `--book`.
 - Watching your best shows your leans too, including those that you withdrew.
 - The page fills the window. ← and → stop at the lowest and highest of the book's fairs and the present one. Closing it leaves the game paused.

@@ -41,6 +41,8 @@ The book is `$XDG_STATE_HOME/carousel/book`. If that variable isn't set, it's `%
 
 If the book is unreadable or damaged at the start, the game names it and exits with status 1, and it never overwrites such a file. Move it away to begin a new one. If a save fails, the report says so, and the best is saved with the next round that can be.
 
+If you leave with a best still unsaved, by `q`, Ctrl-C, SIGTERM or closing the window, the game tries once more. If that fails too, it prints `carousel: the book couldn't be saved` on standard error, and `q` exits with status 1.
+
 ## What's proved
 A *beat* is a tenth of a second. You're *leaning* from when you ask for a step until you take it or change your mind.
 
@@ -83,6 +85,7 @@ The proofs stop at the game's state: they don't cover what's drawn, which key do
 - A round that's entered in a book becomes the best exactly when it's the first, has more fares, or has as many and more time to spare. No other best changes. That it's compared with the book as the file has it, and so that "A new best!" is right, is only tested.
 - What's kept of a round has its fares and its time to spare. Playing it again on the same level gives the same steps, the same fares at the same beats, and the same end.
 - The book that a save prepares can be read back, and has each best of the book that the save found, or a better one. That it also has your new best is only tested.
+- A new best that couldn't be saved is kept for the next save, and so is your last fair. If a best is still unsaved when you've left, the game says so, and doesn't exit with status 0. That every way of leaving first tries to save it is only tested.
 - Opening the book pauses the game at the present fair's page, and choosing a tune there sets it up for the fair shown.
 - The tune that's picked for you to come back to at a fair is the first whose best isn't a win.
 
@@ -93,6 +96,7 @@ The proofs stop at the game's state: they don't cover what's drawn, which key do
 - The sidebar and the report, which are compared with the round as it's played.
 - The keys. Every printable key, the arrows and Enter are tried before, during and after a round, and while the old hand plays or is paused, while your best plays, just after you take over, and on the book's page.
 - The book's file: where it is, that a new best reaches it, that damage is noticed and left alone, and that no saved best is lost to a full or failing disk, a power cut, a kill or other games that save at the same time. The file has a checksum against damage, which wouldn't stop a forger.
+- Leaving by `q`, Ctrl-C or a signal, after generated rounds and troubles with the disk: each best and your last fair are in the book, or you're told. With no unsaved best, nothing is written or said.
 - That a best plays again with the waits that it had, so that they're right in your report after you take over.
 - That `y` plays the best of the level that you're on, the page's words, totals and turning, and coming back to your last fair.
 - That a book of 1,000 full fairs is quick to open, read and save.

@@ -62,7 +62,8 @@ pub type App {
   }
 
   // The book changes only as the player's own round ends.
-  claim every pub method except [tick] { identical(@shelf, old @shelf) }
+  claim every pub method except [tick] { identical(@shelf.book, old @shelf.book) }
+  claim every pub method except [tick, save_bests] { identical(@shelf, old @shelf) }
 
   claim every pub method except [next_tune, choose_tune] {
     @seed == old @seed and @tune == old @tune
@@ -156,6 +157,13 @@ pub fn App.tick(edit self) {
       @shelf.enter(@seed, @tune, Takings.of(@round))
     }
   }
+}
+
+// For when the player leaves. A round that they haven't finished isn't entered.
+pub fn App.save_bests(edit self) {
+  claim identical(self, App { ..old self, shelf: @shelf })
+
+  @shelf.save_bests()
 }
 
 // The player's best at this level.

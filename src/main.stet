@@ -35,15 +35,24 @@ const time_to_stop = 5s
 
 // Takes over the terminal, runs the view until it ends, and then puts the terminal back.
 fn run_on_screen(edit app: App) -> ui.Ending {
-  (ending, received) = terminal.full_screen(time_to_stop, screen => with ScreenIo = screen.io() {
-    ui.run(edit app, (edit draft, edit provider) => with ui.View = edit provider {
+  (outcome, received) = terminal.full_screen(time_to_stop, screen => with ScreenIo = screen.io() {
+    ending = ui.run(edit app, (edit draft, edit provider) => with ui.View = edit provider {
       view.show(edit draft)
     })
+
+    // Once the terminal is back, another Ctrl-C or a signal would cut this short without a word.
+    app.save_bests()
+    ending
   })
 
   // If a signal stopped the program, it exits by that signal once main has returned.
   if received is some(signal) { Signals.exit_with_signal(signal) }
-  ending
+  outcome
+}
+
+table status_of(ending: ui.Ending) -> u8 {
+  :quit        => 0
+  :interrupted => 130  // as a shell reports Ctrl-C
 }
 
 // Runs the game until the player leaves, and returns the exit status.
@@ -54,14 +63,12 @@ fn play(edit app: App) -> u8 {
       and any io.report(_, line) returned _ { line == "carousel: the book couldn't be saved" }
   }
 
-  ending = run_on_screen(edit app) catch e {
-    return io.report(1, "carousel: can't use the terminal: {e}")
+  status = status_of(run_on_screen(edit app)) catch e {
+    io.report(1, "carousel: can't use the terminal: {e}")
   }
 
-  match ending {
-    :quit => 0
-    :interrupted => 130  // as a shell reports Ctrl-C
-  }
+  if not app.shelf.has_unsaved_bests() { return status }
+  io.report(if status == 0 { 1 } else { status }, "carousel: the book couldn't be saved")
 }
 
 fn place_of_book(chosen: cli.File?) -> Place {

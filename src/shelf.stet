@@ -46,6 +46,13 @@ pub fn Shelf.enter(edit self, seed: u32, tune: Tune, round: Takings) -> Entry {
   claim @book.best(seed, tune) is some(best) and not round.is_better_than(best)
   claim if result.is_new_best { @book.best(seed, tune) == round }
 
+  // Until a save works, no best is forgotten, and nor is the last fair.
+  claim if not result.is_saved {
+    keeps_every_best(old @unsaved, @unsaved)
+      and @unsaved.last_fair == seed
+      and (not result.is_new_best or @unsaved.best(seed, tune) == round)
+  }
+
   // A book that can't be saved can often still be read.
   var standing = read_book(@place) catch _ { copy @book.value }
   var additions = copy @unsaved
@@ -55,6 +62,7 @@ pub fn Shelf.enter(edit self, seed: u32, tune: Tune, round: Takings) -> Entry {
   standing.enter_all(@unsaved)
   is_new_best = standing.enter(seed, tune, round)
   @book = Frozen.of(standing)
+  @unsaved.visit(seed)
   if is_saved { @unsaved = Book.new() } else if is_new_best { @unsaved = additions }
   Entry { is_new_best, is_saved }
 }
@@ -72,6 +80,21 @@ pub fn Shelf.visit(edit self, seed: u32) -> Bool {
   @book = Frozen.of(standing)
   if is_saved { @unsaved = Book.new() }
   is_saved
+}
+
+// Tries once more to save any unsaved bests, and the last fair with them.
+pub fn Shelf.save_bests(edit self) {
+  claim identical(@book, old @book)
+  claim if (old self).has_unsaved_bests() {
+    any save(_, additions, _) returned is_saved {
+      additions == old @unsaved and @has_unsaved_bests() == not is_saved
+    }
+  } else {
+    save never called and not @has_unsaved_bests()
+  }
+
+  var found = Book.new()
+  if @has_unsaved_bests() and save(@place, @unsaved, edit found) { @unsaved = Book.new() }
 }
 
 // Returns whether the additions were saved. If it gets its turn at the file, it sets `found` to

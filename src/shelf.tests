@@ -128,3 +128,36 @@ test "games that save at the same time, on a failing disk, lose no saved best" {
     expect saved.best(4, :galop) is some(best) and not won_round(beats).is_better_than(best)
   }
 }
+
+test "the last try saves the last fair too, even if its round was no best" {
+  var game = new_game()
+  _ = game.enter(5, :galop, won_round())
+  Fs.free_bytes = 0
+  expect game.enter(4, :galop, won_round()) == unsaved_best
+  expect game.enter(5, :galop, lost_round()) == unsaved_other
+  Fs.free_bytes = 1_000_000
+  game.save_bests()
+  saved = read_book(:file("book"))
+  expect saved.best(4, :galop) == won_round() and saved.last_fair == 5
+}
+
+test "games that leave at the same time save all their bests, and spoil nobody's" {
+  Fs.free_bytes = 0
+  games = [301, 303, 302].map(beats => {
+    var game = new_game()
+    _ = game.enter(4, :galop, won_round(beats))
+    _ = game.enter(u32(beats), :waves, lost_round())
+    game
+  })
+
+  Fs.free_bytes = 1_000_000
+  were_saved = simulate(only: [], () => tasks.map(games, game => {
+    var leaving = copy game
+    leaving.save_bests()
+    not leaving.has_unsaved_bests()
+  }))
+
+  expect were_saved == [true, true, true]
+  saved = read_book(:file("book"))
+  expect saved.bests.size == 4 and saved.best(4, :galop) == won_round(303)
+}
