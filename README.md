@@ -96,7 +96,7 @@ The proofs stop at the game's state: they don't cover what's drawn, which key do
 - The sidebar and the report, which are compared with the round as it's played.
 - The keys. Every printable key, the arrows and Enter are tried before, during and after a round, and while the old hand plays or is paused, while your best plays, just after you take over, and on the book's page.
 - The book's file: where it is, that a new best reaches it, that damage is noticed and left alone, and that no saved best is lost to a full or failing disk, a power cut, a kill or other games that save at the same time. The file has a checksum against damage, which wouldn't stop a forger.
-- Leaving by `q`, Ctrl-C or a signal, after generated rounds and troubles with the disk: each best and your last fair are in the book, or you're told. With no unsaved best, nothing is written or said.
+- Leaving by `q`, Ctrl-C or a signal, after generated rounds and troubles with the disk: each best and your last fair are in the book, or you're told. With no unsaved best, nothing is written or said. Closing the window is tried on the built game.
 - That a best plays again with the waits that it had, so that they're right in your report after you take over.
 - That `y` plays the best of the level that you're on, the page's words, totals and turning, and coming back to your last fair.
 - That a book of 1,000 full fairs is quick to open, read and save.
