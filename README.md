@@ -37,7 +37,7 @@ A round is entered and saved as soon as it ends, won or not. More fares is bette
 
 A best is your own steering from start to end. So a round that you take over from your best can beat it, but one of which the old hand played any beat never becomes a best.
 
-The book is `$XDG_STATE_HOME/carousel/book`. If that variable isn't set, it's `%LOCALAPPDATA%\carousel\book` on Windows, and otherwise `~/.local/state/carousel/book`. Several games may share it.
+The book is `$XDG_STATE_HOME/carousel/book`. If that variable isn't set, it's `%LOCALAPPDATA%\carousel\book` on Windows, and otherwise `~/.local/state/carousel/book`. Several games may share it. The book or its folder may be a symbolic link, such as to a synced folder. The game reads and saves through it, and leaves it a link.
 
 If the book is unreadable or damaged at the start, the game names it and exits with status 1, and it never overwrites such a file. Move it away to begin a new one. If a save fails, the report says so, and the best is saved with the next round that can be.
 
@@ -96,6 +96,7 @@ The proofs stop at the game's state: they don't cover what's drawn, which key do
 - The sidebar and the report, which are compared with the round as it's played.
 - The keys. Every printable key, the arrows and Enter are tried before, during and after a round, and while the old hand plays or is paused, while your best plays, just after you take over, and on the book's page.
 - The book's file: where it is, that a new best reaches it, that damage is noticed and left alone, and that no saved best is lost to a full or failing disk, a power cut, a kill or other games that save at the same time. The file has a checksum against damage, which wouldn't stop a forger.
+- That the built game follows a link to the book or its folder, even one that's made during a game, and changes no other file.
 - Leaving by `q`, Ctrl-C or a signal, after generated rounds and troubles with the disk: each best and your last fair are in the book, or you're told. With no unsaved best, nothing is written or said. Closing the window is tried on the built game.
 - That a best plays again with the waits that it had, so that they're right in your report after you take over.
 - That `y` plays the best of the level that you're on, the page's words, totals and turning, and coming back to your last fair.
