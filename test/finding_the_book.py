@@ -58,6 +58,21 @@ def link_made_during_game(home):
     expect_no_new_best(game)
 
 
+def windows_folder_on_linux(home):
+    write(home / USUAL, BOOK)
+    (home / "w").mkdir()
+    expect_best(home, GALOP, "14 of 32", LOCALAPPDATA=str(home / "w"))
+    expect_no_new_best(Game(home, GALOP, LOCALAPPDATA=str(home / "w")))
+    assert os.listdir(home / "w") == []
+
+
+def second_book_on_linux(home):
+    second = home / "w/carousel/book"
+    write(second, BOOK)
+    expect_best(home, GALOP, "none yet", LOCALAPPDATA=str(home / "w"))
+    expect_best(home, [*GALOP, "--book", second], "14 of 32", LOCALAPPDATA=str(home / "w"))
+
+
 # Each of these makes `place` lead to the file `real`.
 def link_to_book(place, real):
     link(place, real)
@@ -139,6 +154,7 @@ def no_book(has_folder, home):
 
 run_together(
     [moved_book, new_best_in_moved_book, link_made_during_game, link_to_other_file]
+    + [windows_folder_on_linux, second_book_on_linux]
     + [partial(no_book, has_folder) for has_folder in [False, True]]
     + [
         partial(any_link, setting, make_link, is_made_late)
