@@ -1,12 +1,13 @@
 // These tests run the real main on a fake terminal. Time is simulated, so waiting takes no time.
 import sockets { FakeSignals }
 import system { FakeDisk, FakeEnv, FakeLog, FakeStdin, FakeStdout }
-import unix { FakeTerminal, SignalKind }
+import unix { FakeProcess, FakeTerminal, OperatingSystem, SignalKind }
 import ./samples { lost_round, won_round }
 
 with Env = FakeEnv.new(),
   Fs, Disk, FileInfo, FileControl = FakeDisk.new(),
   Log = FakeLog.new(),
+  Process = FakeProcess.new(),
   Signals = FakeSignals.new(),
   Stdin = FakeStdin { input: [], stays_open: true },
   Stdout, Console = FakeStdout.new(),
@@ -93,6 +94,30 @@ test "only a game with neither option goes back to the last fair, if it has a tu
   if number == "4321," { Random.below.answer_next(4321) }
   Stdin.after(1s, "q")
   expect main() == 0 and Stdout.out.contains(number) and Stdout.out.contains(title)
+}
+
+test "on every system, with any of the variables set, the book is where the README says" {
+  running_on = each(OperatingSystem.all)
+  Process.system.answer_next(running_on)
+  for (name, folder) in [
+    ("XDG_STATE_HOME", "/state"),
+    ("LOCALAPPDATA", "/local"),
+    ("HOME", "/ann"),
+  ] {
+    if each(false, true) { Env.vars[name] = folder }
+  }
+
+  expected: Str? = if Env.vars.has("XDG_STATE_HOME") {
+    "/state/carousel/book"
+  } else if running_on is :windows and Env.vars.has("LOCALAPPDATA") {
+    "/local/carousel/book"
+  } else if Env.vars.has("HOME") {
+    "/ann/.local/state/carousel/book"
+  } else {
+    none
+  }
+
+  expect place_of_book(none).path()?.display() == expected
 }
 
 table Exit | keys: Str | signal: SignalKind? | status: u8 {
