@@ -66,6 +66,7 @@ The book:
 - A save fails if another game holds the book for more than two seconds, or if the book has become unreadable or damaged. If it can't be read, the round is compared with the book as this game last knew it.
 - The try at leaving saves my last fair along with the bests, by the rules of any save. With no unsaved best, leaving writes nothing and says nothing, even if my last fair is unsaved. A best counts as unsaved until one of this game's saves works, even if another game has beaten it.
 - An empty file is a damaged book. The game makes its usual folder at the first save, but makes no folder for `--book`.
+- Only Windows looks at `LOCALAPPDATA`. A book that was begun there on another system is neither moved nor merged, and `--book` opens it.
 - A link to a missing file is an empty book. The first save makes that file, but no folder for it.
 - Watching your best shows your leans too, including those that you withdrew.
 - The page fills the window. ← and → stop at the lowest and highest of the book's fairs and the present one. Closing it leaves the game paused.

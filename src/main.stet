@@ -6,6 +6,7 @@ import io
 import screen_io { ScreenIo }
 import settings
 import terminal
+import unix { Process }
 import extra/term_ui as ui
 import ./app { App }
 import ./book { Book }
@@ -73,8 +74,9 @@ fn play(edit app: App) -> u8 {
 
 fn place_of_book(chosen: cli.File?) -> Place {
   if chosen is some(file) { return :file(file.path()) }
+  is_windows = Process.system() is :windows
   folder = settings.path("XDG_STATE_HOME/carousel")
-    else settings.path("LOCALAPPDATA/carousel")
+    else (if is_windows { settings.path("LOCALAPPDATA/carousel") } else { none })
     else settings.path("HOME/.local/state/carousel")
     else return :nowhere
   :own_folder(folder)
