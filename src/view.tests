@@ -1063,3 +1063,23 @@ test "taking over at any beat, and steering the same way, gives the watched roun
   expect app.round.leans == watched.leans and app.round.paid_at == watched.paid_at
   expect (app.round.beat, app.round.spot) == (watched.beat, watched.spot)
 }
+
+test "a best's closing screen shows a rider who stopped at the gap that it was heading for" {
+  var player = Player.new(402, :galop)
+  player.session.resize((76, 22))
+  player.press(up)
+  for tenths in [350, 300, 200, 150] { player.press_at(tenths, up) }
+  player.press_at(10, down)
+  player.wait_for_end()
+  report = player.screen()
+  marked = player.strip(0, 45).join("\n")
+  expect report.contains("You collected 26 fares.")
+  expect (marked.count("$"), marked.count("◆")) == (5, 1)
+
+  player.press("y")
+  player.watch_to_end()
+  expect player.screen().contains("Your best took 26 fares.")
+  expect player.strip(0, 45).join("\n").count("$") == 6
+  player.press("y")
+  expect player.screen() == report
+}
