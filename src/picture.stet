@@ -194,17 +194,20 @@ fn Scene.draw_collector(self, edit frame: Frame, shown: Round) {
   @put_on_deck(edit frame, shown.spot, glyph, collector_style)
 }
 
-// `lit_gap` is a gap to point out.
-pub fn draw(edit frame: Frame, shown: Round, lit_gap: Gap?) {
+// A gap to point out: the one that the collector is heading for, or the one that the report blames.
+pub data Mark { gap: Gap, reason: MarkReason }
+pub type MarkReason = awaited | reported
+
+pub fn draw(edit frame: Frame, shown: Round, mark: Mark?) {
   scene = Scene { fair: shown.level.fair, beat: shown.beat, scale: Scale.of(frame) }
   scene.draw_decks(edit frame)
   scene.draw_railings(edit frame)
   scene.draw_arrows(edit frame)
-  for gap in shown.level.fair.gaps { scene.draw_gap(edit frame, gap, gap == lit_gap) }
+  for gap in shown.level.fair.gaps { scene.draw_gap(edit frame, gap, gap == mark?.gap) }
   scene.draw_riders(edit frame, shown.level.riders, shown.paid_at)
   scene.draw_collector(edit frame, shown)
 
   // In a small window, someone can share the gap's cell. Once the rides stop, they'd hide it for
   // good.
-  if shown.is_over() and lit_gap is some(gap) { scene.draw_gap(edit frame, gap, is_lit: true) }
+  if shown.is_over() and mark is some(lit) { scene.draw_gap(edit frame, lit.gap, is_lit: true) }
 }

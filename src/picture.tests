@@ -11,9 +11,9 @@ data Point { x: F64, y: F64 }
 
 type Sheet { columns: Int, rows: Int, cells: List<List<Char>> }
 
-fn Sheet.of(size: (Int, Int), shown: Round, lit_gap: Gap? = none) -> Sheet {
+fn Sheet.of(size: (Int, Int), shown: Round, mark: Mark? = none) -> Sheet {
   var frame = Frame.new(size)
-  draw(edit frame, shown, lit_gap)
+  draw(edit frame, shown, mark)
   cells = frame.text().lines().map(line => line.char_list())
   Sheet { columns: size.0, rows: size.1, cells }
 }
@@ -94,8 +94,8 @@ fn every_seat() -> List<Seat> {
 }
 
 // Each unpaid rider has a mark of their own, unless the report's mark is in their cell.
-fn expect_unpaid_in_sight(size: (Int, Int), round: Round, lit_gap: Gap?) {
-  sheet = Sheet.of(size, round, lit_gap)
+fn expect_unpaid_in_sight(size: (Int, Int), round: Round, mark: Mark) {
+  sheet = Sheet.of(size, round, mark)
   var unpaid = List<Point>()
   for index, rider in round.level.riders {
     if round.paid_at[index] is none {
@@ -103,10 +103,10 @@ fn expect_unpaid_in_sight(size: (Int, Int), round: Round, lit_gap: Gap?) {
     }
   }
 
-  covers = if round.is_over() { "◆" } else { "" }
+  covers = if mark.reason is :reported { "◆" } else { "" }
   sheet.expect_marks("$&", unpaid, covers)
   sheet.expect_marks("@&", [sheet.on_deck(round.spot.ring, round.spot.bearing)], covers)
-  expect round.is_over() or sheet.find("$&").size == unpaid.size
+  expect mark.reason is :reported or sheet.find("$&").size == unpaid.size
 }
 
 // How much larger than the smallest a picture is.
@@ -120,10 +120,26 @@ test "every unpaid rider can be seen, in any play at any size" (
   var rng = random.new(seed)
   chosen = designer.design(seed, Tune.daisy_bell)
   var round = Round.new(Level.new(chosen.fair, chosen.start, chosen.route, every_seat()))
+  size = (45 + wider, 22 + taller)
   while not round.is_over() {
     round.lean_toward(if rng.chance(0.7) { Way.inward } else { Way.outward })
     for _ in 0..rng.between(1, 150) { round.tick() }
-    expect_unpaid_in_sight((45 + wider, 22 + taller), round, rng.choice(chosen.fair.gaps))
+    gap = rng.choice(chosen.fair.gaps) else panic("every railing has a gap")
+    expect_unpaid_in_sight(size, round, Mark { gap, reason: :awaited })
+    if round.is_over() {
+      expect_unpaid_in_sight(size, round, Mark { gap, reason: :reported })
+    }
+  }
+}
+
+// The smallest picture is the most crowded.
+test "lighting a gap to head for hides nobody, wherever the rides stopped" (seed: u32, extra: u8) {
+  chosen = designer.design(seed, Tune.daisy_bell)
+  route = chosen.route + List.filled(extra, none)
+  round = samples.finished_round(Level.new(chosen.fair, chosen.start, route, every_seat()), [])
+  people = Sheet.of((45, 22), round).find("@&$*o")
+  for gap in chosen.fair.gaps {
+    expect Sheet.of((45, 22), round, Mark { gap, reason: :awaited }).find("@&$*o") == people
   }
 }
 
@@ -131,7 +147,7 @@ test "the collector rides from the top toward 9 o'clock, and meets that gap on t
   var round = Round.new(samples.level_of([samples.far_rider]))
   expect Sheet.of((49, 25), round).find("@") == [Point { x: 24.5, y: 0.5 }]
   for _ in 0..72 { round.tick() }
-  sheet = Sheet.of((49, 25), round, samples.outer_gap)
+  sheet = Sheet.of((49, 25), round, Mark { gap: samples.outer_gap, reason: :awaited })
   expect sheet.find("@") == [Point { x: 1.5, y: 12.5 }]
   expect sheet.find("◆") == [Point { x: 3.5, y: 12.5 }]
 }
@@ -202,7 +218,7 @@ test "the gap that a report points out can be seen, wherever the rides stopped" 
     var round = Round.new(Level.new(chosen.fair, chosen.start, route, crowd))
     while not round.is_over() { round.tick() }
     for gap in chosen.fair.gaps {
-      sheet = Sheet.of(size, round, gap)
+      sheet = Sheet.of(size, round, Mark { gap, reason: :reported })
       sheet.expect_marks("◆", [sheet.on_railing(gap.railing, gap.hour * 120)])
     }
   }

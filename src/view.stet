@@ -3,9 +3,9 @@ import extra/term_ui as ui
 import extra/tui { Key, Style }
 import ./app { App }
 import ./designer { Tune }
-import ./fair { Gap }
+import ./fair
 import ./page
-import ./picture
+import ./picture { Mark }
 import ./sidebar
 
 // On a smaller screen, the rings would run into each other.
@@ -64,7 +64,7 @@ fn is_any_pressed(keys: [Key]) -> Bool { keys.any(key => is_pressed(key)) }
 
 fn draw(app: App) {
   ui.row(height: :fill, gap: 1, style: plain, () => {
-    ui.canvas((edit frame) => picture.draw(edit frame, app.shown(), lit_gap(app)))
+    ui.canvas((edit frame) => picture.draw(edit frame, app.shown(), mark_of(app)))
     ui.column(width: :fixed(sidebar.width + 2), padding: (1, 0), () => sidebar.show(app))
   })
 }
@@ -78,7 +78,10 @@ fn draw_page(app: App, seed: u32) {
 }
 
 // It's the costliest gap in the report, and otherwise the one that the collector is waiting for.
-fn lit_gap(app: App) -> Gap? {
-  is_reporting = app.round.is_over() and app.demonstration is none
-  if is_reporting { app.round.waits.worst()?.gap } else { app.shown().awaited_gap() }
+fn mark_of(app: App) -> Mark? {
+  if app.round.is_over() and app.demonstration is none {
+    Mark { gap: try app.round.waits.worst()?.gap, reason: :reported }
+  } else {
+    Mark { gap: try app.shown().awaited_gap(), reason: :awaited }
+  }
 }

@@ -2,7 +2,7 @@ import io
 import system { FakeDisk }
 import ./app { Hand }
 import ./designer { Tune }
-import ./fair { Ring, Seat, Way }
+import ./fair { Gap, Ring, Seat, Way }
 import ./round { Round }
 import ./samples { Move }
 import ./shelf { Shelf }
@@ -372,14 +372,14 @@ fn rides_of(shown: Round) -> List<Text> {
 }
 
 // picture.tests checks what's drawn for a round, and this checks that it's the right round and gap.
-fn Player.expect_picture(edit self, shown: Round, lit_gap: Gap?) {
+fn Player.expect_picture(edit self, shown: Round, mark: Mark?) {
   var frame = tui.Frame.new((49, 24))
-  picture.draw(edit frame, shown, lit_gap)
+  picture.draw(edit frame, shown, mark)
   expect @strip(0, 49).join("\n").trim_end() == frame.text().trim_end()
 }
 
 fn Player.expect_live(edit self, shown: Round) {
-  @expect_picture(shown, shown.awaited_gap())
+  @expect_picture(shown, shown.awaited_gap().map(gap => Mark { gap, reason: :awaited }))
   lines = @sidebar()
   tenths = shown.level.beats() - shown.beat
   expect lines[4] == "Fares  {shown.fares()} of {shown.level.riders.size}"
@@ -410,7 +410,7 @@ test "the screen follows the player's round, from the first beat to a win" {
   }
 
   worst = player.app.round.waits.worst() else panic("there was a wait")
-  player.expect_picture(copy player.app.round, worst.gap)
+  player.expect_picture(copy player.app.round, Mark { gap: worst.gap, reason: :reported })
   (inner, outer) = (Ring.all[Int(worst.gap.railing)], Ring.all[Int(worst.gap.railing) + 1])
   expect player.words().contains(
     "Every fare! You collected 18 fares. A new best! Most time lost waiting"
@@ -895,7 +895,8 @@ test "a step that was asked for before taking over stands, and can be withdrawn"
     player.press("y")
     player.press_at(390, "t")
     player.expect_standing("Dragons", 7)
-    player.expect_picture(copy player.app.round, Gap { railing: :third, hour: 8 })
+    gap = Gap { railing: :third, hour: 8 }
+    player.expect_picture(copy player.app.round, Mark { gap, reason: :awaited })
     player.press(key)
     player.wait_for_end()
     expect player.app.round.spot.ring.title == ride
