@@ -55,7 +55,7 @@ The rest:
 - If the tune ends while you're leaning, that wait is charged by the same rule, to the gap that you were heading for. If you weren't, it's charged to none.
 - If two crossings cost the same, the report names the one that you waited for first.
 - You can go on to the next tune whether or not you took every fare. After the sixth comes the first tune of the next fair.
-- Where two things share a cell, the collector hides a rider who has paid, and anyone hides a gap. But the report's mark hides whoever stopped in its cell.
+- Where two things share a cell, the collector hides a rider who has paid, and anyone hides a gap, lit or not. Only the report's mark hides whoever stopped in its cell.
 - While you watch, `p` holds the old hand, or your best, and the organ. Another `p` or any steering key lets it go on, and no key steers it. `t`, `v`, `y`, `b`, `r`, `n` and `q` work during the pause.
 - Every watching starts from the beginning, and running. Once it has finished, its closing line stays, whatever `p` does.
 - A window that's too small pauses whatever is playing, and takes no key but `q`.

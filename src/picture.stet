@@ -207,7 +207,6 @@ pub fn draw(edit frame: Frame, shown: Round, mark: Mark?) {
   scene.draw_riders(edit frame, shown.level.riders, shown.paid_at)
   scene.draw_collector(edit frame, shown)
 
-  // In a small window, someone can share the gap's cell. Once the rides stop, they'd hide it for
-  // good.
-  if shown.is_over() and mark is some(lit) { scene.draw_gap(edit frame, lit.gap, is_lit: true) }
+  // In a small window, someone can share the gap's cell, and the report points to it in words.
+  if mark is some(Mark { gap, reason: :reported }) { scene.draw_gap(edit frame, gap, is_lit: true) }
 }
