@@ -144,3 +144,30 @@ test "leaving in the middle of the first round writes nothing and says nothing" 
     expect main_host().edit_disk(disk => disk.changes_tried) == 0
   })
 }
+
+// The simulated machine resumes a suspended program by itself, after a second.
+fn expect_after_ctrl_z(game: HostProcess, texts: [Str]) {
+  game.type_text("\x1a")
+  _ = tasks.sleep(3s)
+  resumed = screen(game)
+  for text in texts { expect resumed.contains(text) }
+}
+
+test "after Ctrl-Z, my round and the old hand come back paused where they were" with scenarios {
+  set_time_limit(120s)
+  on_machine(() => {
+    game = start_game("--fair 4 --tune 6")
+    _ = tasks.sleep(50ms)
+    game.type_text("\x1b[A")
+    wait_for(game, 4s, "Organ  31.0 s")
+    expect_after_ctrl_z(game, ["Organ  31.0 s", "Fares  4 of 32", "@ Gondolas", "Paused."])
+    play(game, "p", 31s, fares: 14)
+    expect screen(game).contains("1.0 s at the 1 o'clock gap")
+
+    game.type_text("v")
+    wait_for(game, 5s, "Organ  30.0 s")
+    expect_after_ctrl_z(game, ["Organ  30.0 s", "Paused."])
+    game.type_text("p")
+    wait_for(game, 30s, "with 1.0 s to spare.")
+  })
+}
