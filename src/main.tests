@@ -3,6 +3,7 @@ import sockets { FakeSignals }
 import system { FakeDisk, FakeEnv, FakeLog, FakeStdin, FakeStdout }
 import unix { FakeProcess, FakeTerminal, OperatingSystem, SignalKind }
 import ./samples { lost_round, won_round }
+import ./situations { Situation, app_in }
 
 with Env = FakeEnv.new(),
   Fs, Disk, FileInfo, FileControl = FakeDisk.new(),
@@ -186,4 +187,21 @@ test "however you leave, your bests and your last fair are in the book, or you'r
   expect saved.bests.size == earned.size
   for seed, score in earned { expect saved.best(seed, :galop) == scores[score] }
   if is_owed { expect saved.last_fair == finishes.last()?.seed }
+}
+
+test "however the game is suspended, and whatever it shows, it comes back just so, and paused" {
+  run_as_written()
+  before = app_in(each(Situation.all))
+
+  // A game that another program has stopped is told only that it may go on.
+  if each(false, true) { Signals.after(50ms, :cont) } else { Stdin.after(50ms, "\x1a") }
+  Stdin.after(2s, "q")
+  var app = copy before
+  expect play(edit app) == 0
+  (now, then) = (app.shown(), before.shown())
+  expect (now.beat, now.spot, now.paid_at) == (then.beat, then.spot, then.paid_at)
+  expect (now.lean, now.leaned) == (then.lean, then.leaned)
+  expect app.is_paused and app.demonstration?.hand == before.demonstration?.hand
+  expect (app.entry, app.page) == (before.entry, before.page)
+  expect app.is_just_taken_over == before.is_just_taken_over
 }
