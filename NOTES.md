@@ -23,6 +23,7 @@ There are none.
 17. Taking over moves nobody, takes no fare, and neither adds time nor uses any.
 18. If I take over and then steer just as the watched round would have, I get its steps, fares and time to spare.
 19. When I quit, each best that I've earned is in the book, or I'm told that it couldn't be saved.
+20. Suspending the game costs me no time, and nothing moves again until I press a key.
 
 ## Other rules
 The owner has settled these:
@@ -59,6 +60,7 @@ The rest:
 - While you watch, `p` holds the old hand, or your best, and the organ. Another `p` or any steering key lets it go on, and no key steers it. `t`, `v`, `y`, `b`, `r`, `n` and `q` work during the pause.
 - Every watching starts from the beginning, and running. Once it has finished, its closing line stays, whatever `p` does.
 - A window that's too small pauses whatever is playing, and takes no key but `q`.
+- A step that's been asked for outlasts a suspension, and a report, the book's page or "Your turn." comes back as it was. Being stopped by another program is the same as Ctrl-Z, which pauses even where it can't suspend.
 - The organ makes no sound.
 
 The book:

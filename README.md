@@ -22,6 +22,7 @@ You are `@`. A `$` is a rider who hasn't paid, an `o` is one who has, and a `◇
 | ↓, `s` or `o` | Step outward at the next gap |
 | Space | Stay on this ring after all |
 | `p`, `r`, `q` | Pause, restart the level, quit |
+| Ctrl-Z | Suspend the game. Whatever was playing comes back paused, and waits for `p` or a steering key |
 | `v` | After a round, watch the old hand. `p` pauses it, and `p` or a steering key lets it go on |
 | `y` | After a round, watch your best in the same way. While you watch either, `v` or `y` goes back to your report |
 | `t` | While you watch either, take over. The round on the screen replaces your last one, just as it stands, and waits for `p` or a steering key |
@@ -102,6 +103,7 @@ The proofs stop at the game's state: they don't cover what's drawn, which key do
 - That `y` plays the best of the level that you're on, the page's words, totals and turning, and coming back to your last fair.
 - That a book of 1,000 full fairs is quick to open, read and save.
 - Freedom from panics. The tests play generated fairs, keys and window sizes, and fail at any panic.
+- That the game comes back paused, with nothing moved, after Ctrl-Z or being stopped by another program.
 - The options, the length of a beat, and the pause in a window that's too small.
 
 ## The code

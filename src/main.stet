@@ -5,6 +5,7 @@ import cli
 import io
 import screen_io { ScreenIo }
 import settings
+import sockets
 import terminal
 import unix { Process }
 import extra/term_ui as ui
@@ -34,12 +35,21 @@ const random_fairs = 10_000
 // How long the program has to finish after a signal such as SIGTERM.
 const time_to_stop = 5s
 
+// The view pauses at Ctrl-Z. If another program suspends the game, the only sign of it is SIGCONT.
+fn run_view(edit app: App) -> ui.Ending {
+  sockets.receive_signals([:cont], resumptions => {
+    ui.run(edit app, (edit draft, edit provider) => with ui.View = edit provider {
+      // This comes before the view, which would play the beat that fell due meanwhile.
+      if resumptions.next(wait: 0s) is not none { draft.set_paused(true) }
+      view.show(edit draft)
+    })
+  })
+}
+
 // Takes over the terminal, runs the view until it ends, and then puts the terminal back.
 fn run_on_screen(edit app: App) -> ui.Ending {
   (outcome, received) = terminal.full_screen(time_to_stop, screen => with ScreenIo = screen.io() {
-    ending = ui.run(edit app, (edit draft, edit provider) => with ui.View = edit provider {
-      view.show(edit draft)
-    })
+    ending = run_view(edit app)
 
     // Once the terminal is back, another Ctrl-C or a signal would cut this short without a word.
     app.save_bests()

@@ -17,6 +17,13 @@ const plain = Style { color: :numbered(252), background: picture.night }
 // This runs again after every key or timer, so the state only changes inside a handler.
 pub fn show(edit app: App) {
   if is_pressed(:char('q')) { ui.quit() }
+
+  // The key is passed on, for term_ui to suspend the game.
+  ui.intercept_keys(event => {
+    if event is :key(:char('z'), :ctrl) { app.set_paused(true) }
+    false
+  })
+
   ui.with_size((columns, rows) => {
     is_beat = ui.every("beat", fair.beat_length)
     if columns < min_columns or rows < min_rows {
