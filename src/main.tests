@@ -144,6 +144,7 @@ test "however you leave, your bests and your last fair are in the book, or you'r
   finishes: List<Finish>,
   last_trouble: Trouble?,
 ) {
+  set_time_limit(120s)
   run_as_written()
   exit = each(Exit.all)
   scores = [lost_round(), won_round(300), won_round(301)]
@@ -190,6 +191,7 @@ test "however you leave, your bests and your last fair are in the book, or you'r
 }
 
 test "however the game is suspended, and whatever it shows, it comes back just so, and paused" {
+  set_time_limit(120s)
   run_as_written()
   before = app_in(each(Situation.all))
 

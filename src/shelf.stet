@@ -50,7 +50,7 @@ pub fn Shelf.enter(edit self, seed: u32, tune: Tune, round: Takings) -> Entry {
   claim if not result.is_saved {
     keeps_every_best(old @unsaved, @unsaved)
       and @unsaved.last_fair == seed
-      and (not result.is_new_best or @unsaved.best(seed, tune) == round)
+      and (not result.is_new_best or (@has_unsaved_bests() and @unsaved.best(seed, tune) == round))
   }
 
   // A book that can't be saved can often still be read.
@@ -71,6 +71,7 @@ pub fn Shelf.enter(edit self, seed: u32, tune: Tune, round: Takings) -> Entry {
 // was saved.
 pub fn Shelf.visit(edit self, seed: u32) -> Bool {
   claim identical(@unsaved.bests, old @unsaved.bests) or (result and @unsaved.bests.is_empty())
+  claim result or @unsaved.last_fair == seed
 
   var standing = read_book(@place) catch _ { copy @book.value }
   @unsaved.visit(seed)
