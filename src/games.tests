@@ -32,10 +32,51 @@ fn start_game(arguments: Str) -> HostProcess {
   game
 }
 
+fn start_in_smallest_window(arguments: Str) -> HostProcess {
+  game = start_command(arguments, has_terminal: true)
+  game.resize(76, 22)
+  wait_for(game, 100ms, "start the organ")
+  game
+}
+
+fn expect_screen(game: HostProcess, texts: [Str], without: [Str] = []) {
+  shown = screen(game)
+  for text in texts { expect shown.contains(text) }
+  for text in without { expect not shown.contains(text) }
+}
+
 // Plays a tune of this length with one key, until its report shows.
 fn play(game: HostProcess, key: Str, length: Duration, fares: Int) {
   game.type_text(key)
   wait_for(game, length + 100ms, "You collected {fares} fares.")
+}
+
+fn quit(game: HostProcess) {
+  game.type_text("q")
+  expect game.wait_for_exit(1s) == 0
+}
+
+test "a fair that's out of range or isn't a number is refused, before the screen is taken"
+    with scenarios {
+  (number, complaint) = each(
+    ("4294967296", "must be from 0 to 4294967295"),
+    ("-1", "must be from 0 to 4294967295"),
+    ("four", "has to be an integer"),
+  )
+
+  on_machine(() => {
+    game = start_command("--fair {number}", has_terminal: true)
+    expect game.wait_for_exit(1s) == 2
+    expect game.terminal_output().lines() == ["carousel: --fair {complaint} (see --help)"]
+    expect main_host().edit_disk(disk => disk.changes_tried) == 0
+  })
+}
+
+test "the highest fair can be asked for" with scenarios {
+  on_machine(() => {
+    game = start_in_smallest_window("--fair 4294967295 --tune 6")
+    expect_screen(game, ["Fair 4294967295, tune 6 of 6"])
+  })
 }
 
 test "the book is kept in the user's folder for state, from the end of the first round"
@@ -92,6 +133,46 @@ test "three games share a book, and a kill loses nothing" with scenarios {
   })
 }
 
+test "a game sees another's best only once its own next round ends" with scenarios {
+  set_time_limit(120s)
+  on_machine(() => {
+    first = start_in_smallest_window("--fair 4 --tune 6")
+    play(first, " ", 35s, fares: 7)
+    second = start_in_smallest_window("--fair 4 --tune 6")
+    play(second, "\x1b[A", 35s, fares: 14)
+    quit(second)
+
+    press(first, "b", "Evening: 7 fares")
+    expect_screen(first, ["7 of 32"])
+    first.type_text("by")
+    wait_for(first, 35.1s, "Your best took 7 fares.")
+    play(first, "r ", 35s, fares: 7)
+    expect_screen(first, ["Best   14 of 32"], without: ["A new best!"])
+  })
+}
+
+test "a helped round takes the last fair back from another game" with scenarios {
+  set_time_limit(120s)
+  on_machine(() => {
+    first = start_in_smallest_window("--fair 4 --tune 6")
+    play(first, " ", 35s, fares: 7)
+    second = start_in_smallest_window("--fair 226 --tune 6")
+    second.type_text(" ")
+    wait_for(second, 40s, "You collected")
+    quit(second)
+    expect_screen(start_in_smallest_window(""), ["Fair 226, tune 1 of 6"])
+
+    // The keys come halfway between two beats.
+    _ = tasks.sleep(50ms)
+    first.type_text("v")
+    wait_for(first, 33.7s, "Organ  1.3 s")
+    play(first, "tp", 1.3s, fares: 32)
+    expect_screen(first, ["Helped, so it isn't a best.", "Best   7 of 32"])
+    quit(first)
+    expect_screen(start_in_smallest_window(""), ["Fair 4, tune 1 of 6"])
+  })
+}
+
 // Takes 14 fares while the book's folder is missing.
 fn game_with_unsaved_best() -> HostProcess {
   game = start_game("--fair 4 --tune 6 --book m/book")
@@ -134,6 +215,24 @@ test "leaving says so if a best still can't be saved" with scenarios {
   })
 }
 
+test "with no home folder, a best lasts for the game, and leaving says that it's unsaved"
+    with scenarios {
+  set_time_limit(120s)
+  on_machine([], () => {
+    game = start_in_smallest_window("--fair 4 --tune 6")
+    play(game, "\x1b[A", 35s, fares: 14)
+    expect_screen(game, ["A new best!", "The book couldn't be saved."])
+    play(game, "r ", 35s, fares: 7)
+    expect_screen(game, ["Best   14 of 32", "The book couldn't be saved."], without: [
+      "A new best!",
+    ])
+    game.type_text("q")
+    expect game.wait_for_exit(1s) == 1
+    expect last_words(game) == "carousel: the book couldn't be saved"
+    expect main_host().edit_disk(disk => disk.changes_tried) == 0
+  })
+}
+
 test "leaving in the middle of the first round writes nothing and says nothing" with scenarios {
   on_machine(() => {
     game = start_game("--fair 4 --tune 6" + each("", " --book m/book"))
@@ -149,8 +248,7 @@ test "leaving in the middle of the first round writes nothing and says nothing" 
 fn expect_after_ctrl_z(game: HostProcess, texts: [Str]) {
   game.type_text("\x1a")
   _ = tasks.sleep(3s)
-  resumed = screen(game)
-  for text in texts { expect resumed.contains(text) }
+  expect_screen(game, texts)
 }
 
 test "after Ctrl-Z, my round and the old hand come back paused where they were" with scenarios {

@@ -58,6 +58,18 @@ def link_made_during_game(home):
     expect_no_new_best(game)
 
 
+def link_to_missing_book(home):
+    (home / "synced").mkdir()
+    link(home / USUAL, home / "synced/book")
+    game = Game(home, GALOP)
+    game.wait_for("Best none yet")
+    report = game.play(UP, "A new best!")
+    assert "couldn't" not in report, report
+    game.quit()
+    assert (home / USUAL).is_symlink()
+    expect_best(home, [*GALOP, "--book", home / "synced/book"], "14 of 32")
+
+
 def windows_folder_on_linux(home):
     write(home / USUAL, BOOK)
     (home / "w").mkdir()
@@ -154,7 +166,7 @@ def no_book(has_folder, home):
 
 run_together(
     [moved_book, new_best_in_moved_book, link_made_during_game, link_to_other_file]
-    + [windows_folder_on_linux, second_book_on_linux]
+    + [link_to_missing_book, windows_folder_on_linux, second_book_on_linux]
     + [partial(no_book, has_folder) for has_folder in [False, True]]
     + [
         partial(any_link, setting, make_link, is_made_late)
