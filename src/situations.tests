@@ -1,5 +1,5 @@
 // A game in each of the situations that a player can be in.
-import ./app { App }
+import ./app { App, Hand }
 import ./designer { Tune }
 import ./shelf { Shelf }
 
@@ -9,31 +9,48 @@ pub fn new_app(seed: u32, tune: Tune) -> App { App.new(seed, tune, Shelf.open(:f
 pub type Situation =
   | not_begun
   | riding
-  | leaning
+  | leaning  // a step inward has been asked for
   | paused
-  | reporting
-  | watching
-  | studying
-  | reliving
-  | taking_over
-  | reading
+  | reporting          // the round is over
+  | watching_old_hand  // from its first beat, and running
+  | old_hand_paused    // the same, but held by p
+  | watching_best      // from its first beat, and running
+  | just_taken_over    // from the best, before its first beat
+  | reading_book       // in the middle of a round
 
-// After the start, the collector is on the second ring, which has a way in and a way out.
+// They're all at the first tune of fair 1. After the start, the collector is on the second ring,
+// which has a way in and a way out.
 pub fn app_in(situation: Situation) -> App {
   var app = new_app(1, :daisy_bell)
   if situation is :not_begun { return app }
   app.steer(:inward)
   while app.round.spot.ring == :gallopers { app.tick() }
-  if situation is :leaning { app.steer(:inward) }
-  if situation is :paused { app.set_paused(true) }
-  if situation is :reporting | :watching | :studying | :reliving | :taking_over {
-    while not app.round.is_over() { app.tick() }
+  match situation {
+    :not_begun | :riding => {}
+    :leaning => app.steer(:inward)
+    :paused => app.set_paused(true)
+    :reading_book => app.open_book()
+    :reporting => finish_round(edit app)
+    :watching_old_hand => finish_and_watch(edit app, :old_hand)
+    :watching_best => finish_and_watch(edit app, :your_best)
+    :old_hand_paused => {
+      finish_and_watch(edit app, :old_hand)
+      app.set_paused(true)
+    }
+    :just_taken_over => {
+      finish_and_watch(edit app, :your_best)
+      app.take_over()
+    }
   }
 
-  if situation is :watching | :studying { app.toggle_demonstration(:old_hand) }
-  if situation is :reliving | :taking_over { app.toggle_demonstration(:your_best) }
-  if situation is :taking_over { app.take_over() }
-  if situation is :studying { app.set_paused(true) }
-  if situation is :reading { app.open_book() }
   app
+}
+
+fn finish_round(edit app: App) {
+  while not app.round.is_over() { app.tick() }
+}
+
+fn finish_and_watch(edit app: App, hand: Hand) {
+  finish_round(edit app)
+  app.toggle_demonstration(hand)
 }

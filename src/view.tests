@@ -276,16 +276,16 @@ test "v shows the level being won, but only afterward, and leaves the report alo
   expect player.screen() == report
 }
 
-table Keystroke | bytes: Str {
-  inward        | "i"
-  outward       | "o"
-  stay          | " "
-  pause         | "p"
-  retry         | "r"
-  watch         | "v"
-  relive        | "y"
-  take_over     | "t"
-  book          | "b"
+table Keystroke  | bytes: Str {
+  inward         | "i"
+  outward        | "o"
+  stay           | " "
+  pause          | "p"
+  retry          | "r"
+  watch_old_hand | "v"
+  watch_best     | "y"
+  take_over      | "t"
+  book           | "b"
 }
 
 type Extent = Int where 0 <= it <= 100
@@ -386,7 +386,7 @@ test "the screen follows the player's round, from the first beat to a win" {
 }
 
 test "the screen follows the old hand while the player watches" {
-  var player = Player { app: app_in(:watching), session: ui.Session.new((80, 24)) }
+  var player = Player { app: app_in(:watching_old_hand), session: ui.Session.new((80, 24)) }
   var expected = Round.new(player.app.round.level)
   _ = player.screen()
   while not expected.is_over() {
@@ -409,7 +409,7 @@ test "the sidebar ends with the keys that are of use" {
       "@ you $ fare & both ◇ gap ↑ in ↓ out Space stay p pause r restart b book q quit",
     ),
     (
-      Situation.taking_over,
+      Situation.just_taken_over,
       "@ you $ fare & both ◇ gap ↑ in ↓ out Space stay p pause r restart b book q quit",
     ),
     (
@@ -417,16 +417,19 @@ test "the sidebar ends with the keys that are of use" {
       "v watch the old hand do it y watch your best n next tune b book r try again q quit",
     ),
     (
-      Situation.watching,
+      Situation.watching_old_hand,
       "p pause t take over v or y back to your report n next tune b book r try again q quit",
     ),
     (
-      Situation.reliving,
+      Situation.watching_best,
       "p pause t take over v or y back to your report n next tune b book r try again q quit",
     ),
-    (Situation.reading, "← lower fair → higher fair 1 to 6 play that tune b close the book q quit"),
     (
-      Situation.studying,
+      Situation.reading_book,
+      "← lower fair → higher fair 1 to 6 play that tune b close the book q quit",
+    ),
+    (
+      Situation.old_hand_paused,
       "p pause t take over v or y back to your report n next tune b book r try again q quit",
     ),
   )
@@ -561,7 +564,7 @@ test "p holds the old hand, and another p or any steering key lets it go on" {
 }
 
 test "a watching starts from the beginning and running, even if the last one was left paused" {
-  var player = Player { app: app_in(:watching), session: ui.Session.new((80, 24)) }
+  var player = Player { app: app_in(:watching_old_hand), session: ui.Session.new((80, 24)) }
   beginning = player.screen()
   player.wait(3)
   player.press("pvv")
@@ -571,7 +574,7 @@ test "a watching starts from the beginning and running, even if the last one was
 }
 
 test "the old hand's closing line stays, whatever p does" {
-  var player = Player { app: app_in(:watching), session: ui.Session.new((80, 24)) }
+  var player = Player { app: app_in(:watching_old_hand), session: ui.Session.new((80, 24)) }
   player.watch_to_end()
   ending = player.screen()
   player.press(each("p", "pp"))
@@ -579,7 +582,7 @@ test "the old hand's closing line stays, whatever p does" {
 }
 
 test "a window that's too small pauses the old hand" {
-  var player = Player { app: app_in(:watching), session: ui.Session.new((75, 24)) }
+  var player = Player { app: app_in(:watching_old_hand), session: ui.Session.new((75, 24)) }
   _ = player.screen()
   player.wait(2)
   player.session.resize((80, 24))
@@ -754,7 +757,7 @@ test "the pages are those of the book's fairs and the present one" {
 }
 
 test "the book pauses whatever is being watched" {
-  app = app_in(each(Situation.watching, Situation.reliving))
+  app = app_in(each(Situation.watching_old_hand, Situation.watching_best))
   var player = Player { app, session: ui.Session.new((80, 24)) }
   _ = player.screen()
   player.wait(2)
@@ -897,7 +900,7 @@ test "it stays your turn through the book, idle keys and a small window, and r r
 }
 
 test "it's your turn only until p or a steering key first lets the round go on" {
-  var player = Player { app: app_in(:taking_over), session: ui.Session.new((80, 24)) }
+  var player = Player { app: app_in(:just_taken_over), session: ui.Session.new((80, 24)) }
   expect player.sidebar()[15] == "Your turn."
   player.press(each("p", " ", up, down))
   player.wait(1)
