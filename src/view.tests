@@ -2,84 +2,14 @@ import io
 import system { FakeDisk }
 import ./app { Hand }
 import ./designer { Tune }
-import ./fair { Gap, Ring, Seat, Way }
+import ./fair { Gap, Ring, Way }
+import ./player { Player, down, left, right, summary, up }
 import ./round { Round }
 import ./samples { Move }
 import ./shelf { Shelf }
 import ./situations { Situation, app_in, new_app }
 
 with Fs, Disk, FileInfo, FileControl = FakeDisk.new()
-
-// A Session runs the view with no terminal.
-type Player { app: App, session: ui.Session }
-
-fn Player.new(seed: u32 = 1, tune: Tune = :daisy_bell) -> Player {
-  var player = Player { app: new_app(seed, tune), session: ui.Session.new((80, 24)) }
-  _ = player.screen()
-  player
-}
-
-fn Player.frame(edit self) -> tui.Frame {
-  @session.render((edit provider) => with ui.View = edit provider { show(edit @app) })
-}
-
-fn Player.screen(edit self) -> Text { @frame().text() }
-
-fn Player.press(edit self, keys: Str) {
-  @session.send_keys(keys)
-  _ = @screen()
-}
-
-fn Player.wait(edit self, beats: Size) {
-  for _ in 0..beats {
-    @session.advance(fair.beat_length)
-    _ = @screen()
-  }
-}
-
-// These columns of each line of the screen.
-fn Player.strip(edit self, from: Int, to: Int) -> List<Text> {
-  @screen().lines().map(line => {
-    var part = ""
-    for column, char in line.char_list() {
-      if from <= column < to { part.push_char(char) }
-    }
-
-    Text(part.trim_end())
-  })
-}
-
-fn Player.sidebar(edit self) -> List<Text> { @strip(51, 80) }
-
-// The words of the sidebar or the book's page, with the line breaks taken out.
-fn Player.words(edit self) -> Text {
-  var words = List<Text>()
-  for line in if @app.page is none { @sidebar() } else { @strip(0, 80) } {
-    for word in line.words() { words.push(word) }
-  }
-
-  words.join(" ")
-}
-
-fn Player.wait_for_end(edit self) {
-  while not @app.round.is_over() { @app.tick() }
-}
-
-fn Player.watch_to_end(edit self) {
-  for _ in 0..@app.round.level.beats() { @app.tick() }
-}
-
-// Presses the keys when the organ shows this many tenths of a second.
-fn Player.press_at(edit self, tenths: Size, keys: Str) {
-  for _ in 0..@app.shown().level.beats() - @app.shown().beat - tenths { @app.tick() }
-  expect @screen().contains("Organ  {tenths / 10}.{tenths % 10} s")
-  @press(keys)
-}
-
-const up = "\x1b[A"
-const down = "\x1b[B"
-const right = "\x1b[C"
-const left = "\x1b[D"
 
 test "the rides wait for a key, and then turn as time passes" {
   var player = Player.new()
@@ -142,19 +72,6 @@ fn after_key(take app: App, key: Str) -> App {
   }
 
   app
-}
-
-data Summary { tune: Tune, beat: Size, lean: Way?, is_paused: Bool, watched: Hand?, page: u32? }
-
-fn summary(app: App) -> Summary {
-  Summary {
-    tune: app.tune,
-    beat: app.round.beat,
-    lean: app.round.lean,
-    is_paused: app.is_paused,
-    watched: app.demonstration?.hand,
-    page: app.page,
-  }
 }
 
 test "every key does what the README says, and no other key does anything" {
@@ -321,43 +238,6 @@ test "a rider who stops next to the costliest crossing doesn't hide its mark" {
   expect player.screen().count("◆") == 2
 }
 
-// The list of rides, worked out from how the seats move and from who has paid.
-fn rides_of(shown: Round) -> List<Text> {
-  titles = ["Teacups   ", "Swans     ", "Cockerels ", "Dragons   ", "Gondolas  ", "Gallopers "]
-  Ring.all.map(ring => {
-    is_clockwise = shown.level.fair.bearing_of(Seat { ring, place: 0 }, 1) < fair.full_turn / 2
-    var unpaid = 0
-    for index, rider in shown.level.riders {
-      if rider.ring == ring and shown.paid_at[index] is none { unpaid += 1 }
-    }
-
-    you = if ring == shown.spot.ring { "@" } else { " " }
-    owed = if unpaid == 0 { "" } else { "  {unpaid} to pay" }
-    "{you} {titles[Int(ring)]} {if is_clockwise { "↻" } else { "↺" }}{owed}"
-  })
-}
-
-// picture.tests checks what's drawn for a round, and this checks that it's the right round and gap.
-fn Player.expect_picture(edit self, shown: Round, mark: Mark?) {
-  var frame = tui.Frame.new((49, 24))
-  picture.draw(edit frame, shown, mark)
-  expect @strip(0, 49).join("\n").trim_end() == frame.text().trim_end()
-}
-
-fn Player.expect_live(edit self, shown: Round) {
-  @expect_picture(shown, shown.awaited_gap().map(gap => Mark { gap, reason: :awaited }))
-  lines = @sidebar()
-  tenths = shown.level.beats() - shown.beat
-  expect lines[4] == "Fares  {shown.fares()} of {shown.level.riders.size}"
-  expect lines[5] == "Organ  {tenths / 10}.{tenths % 10} s"
-  expect lines[8..14] == rides_of(shown)
-
-  // The organ's bar has just enough of its 28 notes to cover the time that's left.
-  notes = lines[6].count("♪")
-  expect lines[6] == "♪".repeat(notes) + "·".repeat(28 - notes)
-  expect (notes - 1) * shown.level.beats() < tenths * 28 <= notes * shown.level.beats()
-}
-
 test "the screen follows the player's round, from the first beat to a win" {
   var player = Player { app: new_app(each(1, 2, 3), :waves), session: ui.Session.new((80, 24)) }
   while not player.app.round.is_over() {
@@ -475,12 +355,6 @@ test "the organ's bar turns red for the last five seconds" {
   (beats_left, color) = each((51, tui.Color.numbered(120)), (50, tui.Color.numbered(203)))
   while player.app.round.level.beats() - player.app.round.beat > beats_left { player.app.tick() }
   expect player.frame().runs()[6].any(run => run.text.contains("♪") and run.style.color == color)
-}
-
-// Plays the tune out, and reads the report of a wait at the outermost railing.
-fn Player.expect_report(edit self, wait: Str) {
-  @wait_for_end()
-  expect @words().contains("waiting {wait} gap between the Gondolas and the Gallopers")
 }
 
 test "fares taken while leaning don't shorten a wait, and nor does holding the key" {
@@ -601,24 +475,6 @@ test "the game can be played with Caps Lock on" {
   expect player.app.round.beat == 1 and player.words().contains("Paused.")
   player.press("R")
   expect player.screen() == first_screen
-}
-
-// Plays a whole round from its start with one key.
-fn Player.play(edit self, key: Str) {
-  @press("r" + key)
-  @wait_for_end()
-}
-
-// Plays a whole round, stepping inward at each of these times.
-fn Player.play_inward_at(edit self, times: [Size]) {
-  @press("r ")
-  for tenths in times { @press_at(tenths, up) }
-  @wait_for_end()
-}
-
-fn Player.expect_best(edit self, best: Str, is_new: Bool) {
-  expect @sidebar()[7] == "Best   {best}"
-  expect @words().contains("A new best!") == is_new
 }
 
 test "a round with more fares is a new best, and a tie isn't" {
@@ -769,13 +625,6 @@ test "the book pauses whatever is being watched" {
   expect player.app.shown().beat == 2 and player.words().contains("Paused.")
 }
 
-fn Player.copy_old_hand(edit self) {
-  while not @app.round.is_over() {
-    @app.steer(@app.round.level.route[@app.round.beat])
-    @app.tick()
-  }
-}
-
 test "the evening has its time to spare once all six tunes are won" {
   var player = Player.new(4, :galop)
   player.play(" ")
@@ -808,10 +657,6 @@ fn after_slow_win() -> Player {
   player.play_inward_at([550, 500, 400, 200, 150])
   player.expect_best("all, 12.9 s to spare", is_new: true)
   player
-}
-
-fn Player.expect_standing(edit self, ride: Str, fares: Int) {
-  expect @words().contains("@ {ride}") and @words().contains("Fares {fares} of")
 }
 
 test "t takes over a paused best, and the report covers the whole tune" {
@@ -923,12 +768,6 @@ test "t takes over from the old hand, which steers no more" {
   player.expect_best("all, 12.9 s to spare", is_new: false)
 }
 
-fn Player.expect_no_taking_over(edit self) {
-  before = (@screen(), summary(@app))
-  @press("tT")
-  expect (@screen(), summary(@app)) == before and not before.0.contains("take over")
-}
-
 test "t is listed, and works, only while a watched round is on the screen and hasn't ended" {
   var player = Player.new(4, :galop)
   player.session.resize((76, 22))
@@ -950,14 +789,6 @@ test "t is listed, and works, only while a watched round is on the screen and ha
   player.press("p")
   player.watch_to_end()
   player.expect_no_taking_over()
-}
-
-// Lets the old hand play this many beats, and then goes on just as it would have.
-fn Player.finish_for_old_hand(edit self, beats: Size) {
-  @press("v")
-  for _ in 0..beats { @app.tick() }
-  @press("t")
-  @copy_old_hand()
 }
 
 test "a round isn't a best if the old hand played any beat of it" {
