@@ -3,6 +3,7 @@ import tasks
 import extra/tui
 import server/scenarios { HostProcess, main_host, read_file_bytes, start_command, write_file }
 import ./main as carousel
+import ./player { smallest_window, up }
 
 fn on_machine(variables: [Str] = ["HOME=/home/ann"], scene: fn()) {
   run_as_written()
@@ -34,7 +35,7 @@ fn start_game(arguments: Str) -> HostProcess {
 
 fn start_in_smallest_window(arguments: Str) -> HostProcess {
   game = start_command(arguments, has_terminal: true)
-  game.resize(76, 22)
+  game.resize(smallest_window.0, smallest_window.1)
   wait_for(game, 100ms, "start the organ")
   game
 }
@@ -121,7 +122,7 @@ test "three games share a book, and a kill loses nothing" with scenarios {
     first = start_game("--fair 4 --tune 6")
     second = start_game("--fair 4 --tune 6")
     third = start_game("--fair 4 --tune 1")
-    play(first, "\x1b[A", 35s, fares: 14)
+    play(first, up, 35s, fares: 14)
     first.signal(:kill)
 
     third.type_text(" ")
@@ -139,7 +140,7 @@ test "a game sees another's best only once its own next round ends" with scenari
     first = start_in_smallest_window("--fair 4 --tune 6")
     play(first, " ", 35s, fares: 7)
     second = start_in_smallest_window("--fair 4 --tune 6")
-    play(second, "\x1b[A", 35s, fares: 14)
+    play(second, up, 35s, fares: 14)
     quit(second)
 
     press(first, "b", "Evening: 7 fares")
@@ -176,7 +177,7 @@ test "a helped round takes the last fair back from another game" with scenarios 
 // Takes 14 fares while the book's folder is missing.
 fn game_with_unsaved_best() -> HostProcess {
   game = start_game("--fair 4 --tune 6 --book m/book")
-  game.type_text("\x1b[A")
+  game.type_text(up)
   wait_for(game, 35.1s, "The book couldn't be saved.")
   game
 }
@@ -220,7 +221,7 @@ test "with no home folder, a best lasts for the game, and leaving says that it's
   set_time_limit(120s)
   on_machine([], () => {
     game = start_in_smallest_window("--fair 4 --tune 6")
-    play(game, "\x1b[A", 35s, fares: 14)
+    play(game, up, 35s, fares: 14)
     expect_screen(game, ["A new best!", "The book couldn't be saved."])
     play(game, "r ", 35s, fares: 7)
     expect_screen(game, ["Best   14 of 32", "The book couldn't be saved."], without: [
@@ -236,7 +237,7 @@ test "with no home folder, a best lasts for the game, and leaving says that it's
 test "leaving in the middle of the first round writes nothing and says nothing" with scenarios {
   on_machine(() => {
     game = start_game("--fair 4 --tune 6" + each("", " --book m/book"))
-    game.type_text("\x1b[A")
+    game.type_text(up)
     wait_for(game, 4.05s, "Fares  4 of 32")
     game.type_text("q")
     expect game.wait_for_exit(1s) == 0 and last_words(game) == ""
@@ -256,7 +257,7 @@ test "after Ctrl-Z, my round and the old hand come back paused where they were" 
   on_machine(() => {
     game = start_game("--fair 4 --tune 6")
     _ = tasks.sleep(50ms)
-    game.type_text("\x1b[A")
+    game.type_text(up)
     wait_for(game, 4s, "Organ  31.0 s")
     expect_after_ctrl_z(game, ["Organ  31.0 s", "Fares  4 of 32", "@ Gondolas", "Paused."])
     play(game, "p", 31s, fares: 14)

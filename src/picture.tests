@@ -60,8 +60,12 @@ fn Sheet.expect_marks(self, glyphs: Str, points: [Point], covers: Str = "") {
   expect points.all(point => cells.any(cell => is_in(point, cell)))
 }
 
-// The picture's share of the smallest window, of the usual one, and of a wide and a tall one.
-fn each_size() -> (Int, Int) { each((45, 22), (49, 24), (129, 41), (60, 55)) }
+// The picture's share of the smallest window and of the usual one.
+const smallest = (45, 22)
+const usual = (49, 24)
+
+// Those two sizes, a wide one and a tall one.
+fn each_size() -> (Int, Int) { each(smallest, usual, (129, 41), (60, 55)) }
 
 test "the collector, the riders and the gaps are drawn where they are, all through a round" {
   size = each_size()
@@ -120,7 +124,7 @@ test "every unpaid rider can be seen, in any play at any size" (
   var rng = random.new(seed)
   chosen = designer.design(seed, Tune.daisy_bell)
   var round = Round.new(Level.new(chosen.fair, chosen.start, chosen.route, every_seat()))
-  size = (45 + wider, 22 + taller)
+  size = (smallest.0 + wider, smallest.1 + taller)
   while not round.is_over() {
     round.lean_toward(if rng.chance(0.7) { Way.inward } else { Way.outward })
     for _ in 0..rng.between(1, 150) { round.tick() }
@@ -137,9 +141,9 @@ test "lighting a gap to head for hides nobody, wherever the rides stopped" (seed
   chosen = designer.design(seed, Tune.daisy_bell)
   route = chosen.route + List.filled(extra, none)
   round = samples.finished_round(Level.new(chosen.fair, chosen.start, route, every_seat()), [])
-  people = Sheet.of((45, 22), round).find("@&$*o")
+  people = Sheet.of(smallest, round).find("@&$*o")
   for gap in chosen.fair.gaps {
-    expect Sheet.of((45, 22), round, Mark { gap, reason: :awaited }).find("@&$*o") == people
+    expect Sheet.of(smallest, round, Mark { gap, reason: :awaited }).find("@&$*o") == people
   }
 }
 

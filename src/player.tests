@@ -6,7 +6,7 @@ import ./designer { Tune }
 import ./fair { Ring, Seat, Way }
 import ./picture { Mark }
 import ./round { Round }
-import ./situations { new_app }
+import ./situations { Situation, app_in, new_app }
 import ./view
 
 pub const up = "\x1b[A"
@@ -14,10 +14,29 @@ pub const down = "\x1b[B"
 pub const right = "\x1b[C"
 pub const left = "\x1b[D"
 
-pub data Player { app: App, session: ui.Session }
+pub const usual_window = (80, 24)
+pub const smallest_window = (76, 22)
 
-pub fn Player.new(seed: u32 = 1, tune: Tune = :daisy_bell) -> Player {
-  var player = Player { app: new_app(seed, tune), session: ui.Session.new((80, 24)) }
+// The sidebar and its margins take this many columns on the right, and the picture has the rest.
+const beside_picture = 31
+
+pub type Player { pub app: App, pub session: ui.Session }
+
+pub fn Player.new(
+  seed: u32 = 1,
+  tune: Tune = :daisy_bell,
+  window: (Int, Int) = usual_window,
+) -> Player {
+  Player.of(new_app(seed, tune), window)
+}
+
+pub fn Player.at(situation: Situation, window: (Int, Int) = usual_window) -> Player {
+  Player.of(app_in(situation), window)
+}
+
+// The first frame starts the view's timer.
+pub fn Player.of(take app: App, window: (Int, Int) = usual_window) -> Player {
+  var player = Player { app, session: ui.Session.new(window) }
   _ = player.screen()
   player
 }
@@ -30,9 +49,9 @@ pub fn Player.frame(edit self) -> tui.Frame {
 
 pub fn Player.screen(edit self) -> Text { @frame().text() }
 
-// These columns of each line of the screen.
-pub fn Player.strip(edit self, from: Int, to: Int) -> List<Text> {
-  @screen().lines().map(line => {
+// These columns of each line of a frame.
+fn strip(frame: tui.Frame, from: Int, to: Int) -> List<Text> {
+  frame.text().lines().map(line => {
     var part = ""
     for column, char in line.char_list() {
       if from <= column < to { part.push_char(char) }
@@ -42,16 +61,23 @@ pub fn Player.strip(edit self, from: Int, to: Int) -> List<Text> {
   })
 }
 
-pub fn Player.sidebar(edit self) -> List<Text> { @strip(51, 80) }
+fn picture_width(frame: tui.Frame) -> Int { frame.columns - beside_picture }
+
+pub fn Player.picture(edit self) -> Text {
+  frame = @frame()
+  strip(frame, 0, picture_width(frame)).join("\n")
+}
+
+// The sidebar's lines, without the margin of two columns on their left.
+pub fn Player.sidebar(edit self) -> List<Text> {
+  frame = @frame()
+  strip(frame, picture_width(frame) + 2, frame.columns)
+}
 
 // The words of the sidebar or the book's page, with the line breaks taken out.
 pub fn Player.words(edit self) -> Text {
-  var words = List<Text>()
-  for line in if @app.page is none { @sidebar() } else { @strip(0, 80) } {
-    for word in line.words() { words.push(word) }
-  }
-
-  words.join(" ")
+  text = if @app.page is none { @sidebar().join("\n") } else { @screen() }
+  text.words().list().join(" ")
 }
 
 // Pressing keys, and letting time pass
@@ -117,9 +143,10 @@ pub fn Player.finish_for_old_hand(edit self, beats: Size) {
 
 // picture.tests checks what's drawn for a round, and this checks that it's the right round and gap.
 pub fn Player.expect_picture(edit self, shown: Round, mark: Mark?) {
-  var frame = tui.Frame.new((49, 24))
-  picture.draw(edit frame, shown, mark)
-  expect @strip(0, 49).join("\n").trim_end() == frame.text().trim_end()
+  whole = @frame()
+  var expected = tui.Frame.new((picture_width(whole), whole.rows))
+  picture.draw(edit expected, shown, mark)
+  expect @picture().trim_end() == expected.text().trim_end()
 }
 
 // The list of rides, worked out from how the seats move and from who has paid.

@@ -3,11 +3,11 @@ import system { FakeDisk }
 import ./app { Hand }
 import ./designer { Tune }
 import ./fair { Gap, Ring, Way }
-import ./player { Player, down, left, right, summary, up }
+import ./player { Player, down, left, right, smallest_window, summary, up }
 import ./round { Round }
 import ./samples { Move }
 import ./shelf { Shelf }
-import ./situations { Situation, app_in, new_app }
+import ./situations { Situation, app_in }
 
 with Fs, Disk, FileInfo, FileControl = FakeDisk.new()
 
@@ -23,7 +23,7 @@ test "the rides wait for a key, and then turn as time passes" {
 
 test "a key lights the next gap, and the collector steps through it" {
   var player = Player.new()
-  player.press(each("\x1b[A", "w", "i"))
+  player.press(each(up, "w", "i"))
   expect player.screen().contains("◆")
   player.wait(100)
   expect player.app.round.spot.ring == :gondolas and not player.screen().contains("◆")
@@ -33,7 +33,7 @@ test "a key steps the collector back out" {
   var player = Player.new()
   player.press("i")
   while player.app.round.spot.ring == :gallopers { player.app.tick() }
-  player.press(each("\x1b[B", "s", "o"))
+  player.press(each(down, "s", "o"))
   expect player.words().contains("Stepping outward at the")
   while player.app.round.spot.ring == :gondolas and not player.app.round.is_over() {
     player.app.tick()
@@ -46,8 +46,8 @@ test "a key steps the collector back out" {
 fn after_key(take app: App, key: Str) -> App {
   if app.page is not none {
     match key {
-      "\x1b[D" => app.turn_page(:lower)
-      "\x1b[C" => app.turn_page(:higher)
+      player.left => app.turn_page(:lower)
+      player.right => app.turn_page(:higher)
       "b" => app.close_book()
       else => if key.to_int() is some(number) and 1 <= number <= 6 {
         app.choose_tune(Tune.all[number - 1])
@@ -58,8 +58,8 @@ fn after_key(take app: App, key: Str) -> App {
   }
 
   match key {
-    "\x1b[A" | "w" | "i" => app.steer(:inward)
-    "\x1b[B" | "s" | "o" => app.steer(:outward)
+    player.up | "w" | "i" => app.steer(:inward)
+    player.down | "s" | "o" => app.steer(:outward)
     " " => app.steer(none)
     "p" => app.set_paused(not app.is_paused)
     "r" => app.retry()
@@ -78,9 +78,8 @@ test "every key does what the README says, and no other key does anything" {
   set_time_limit(120s)
   before = app_in(each(Situation.all))
   printable = List.filled_by(95, index => "{Char(u8(' ' + index))}")
-  for key in printable + ["\x1b[A", "\x1b[B", "\x1b[C", "\x1b[D", "\r", "\t", "\x7f"] {
-    var player = Player { app: before, session: ui.Session.new((80, 24)) }
-    _ = player.screen()
+  for key in printable + [up, down, right, left, "\r", "\t", "\x7f"] {
+    var player = Player.of(before)
     player.press(key)
     small = if key.size == 1 { key.lower_ascii() } else { key }
     expect (key, summary(player.app)) == (key, summary(after_key(before, small)))
@@ -166,9 +165,7 @@ test "n or Enter goes on once a tune is over, and after the last one to the next
 }
 
 test "nothing in the sidebar is cut off in the smallest window" {
-  var player = Player.new()
-  player.app = new_app(u32.max_value(), :gladiators)
-  player.session.resize((min_columns, min_rows))
+  var player = Player.new(u32.max_value(), :gladiators, smallest_window)
   expect player.screen().contains("@ you  $ fare  & both  ◇ gap")
   expect not player.screen().contains("…") and player.screen().contains("q quit")
   player.press("i")
@@ -209,7 +206,7 @@ type Extent = Int where 0 <= it <= 100
 type Happening = press(Keystroke) | ride(u8) | resize(Extent, Extent)
 
 test "whatever happens, the scoreboard is true" (happenings: List<Happening>) {
-  var player = Player { app: new_app(1, :galop), session: ui.Session.new((80, 24)) }
+  var player = Player.new(1, :galop)
   for happening in happenings.first_items(20) {
     match happening {
       :press(key) => player.session.send_keys(key.bytes)
@@ -224,7 +221,7 @@ test "whatever happens, the scoreboard is true" (happenings: List<Happening>) {
 }
 
 test "a rider who stops next to the costliest crossing doesn't hide its mark" {
-  var player = Player { app: new_app(5, :galop), session: ui.Session.new((76, 22)) }
+  var player = Player.new(5, :galop, smallest_window)
   while not player.app.round.is_over() {
     beat = player.app.round.beat
     if beat % 30 == 0 {
@@ -239,7 +236,7 @@ test "a rider who stops next to the costliest crossing doesn't hide its mark" {
 }
 
 test "the screen follows the player's round, from the first beat to a win" {
-  var player = Player { app: new_app(each(1, 2, 3), :waves), session: ui.Session.new((80, 24)) }
+  var player = Player.new(each(1, 2, 3), :waves)
   while not player.app.round.is_over() {
     player.app.steer(player.app.round.level.route[player.app.round.beat])
     round = player.app.round
@@ -266,9 +263,8 @@ test "the screen follows the player's round, from the first beat to a win" {
 }
 
 test "the screen follows the old hand while the player watches" {
-  var player = Player { app: app_in(:watching_old_hand), session: ui.Session.new((80, 24)) }
+  var player = Player.at(:watching_old_hand)
   var expected = Round.new(player.app.round.level)
-  _ = player.screen()
   while not expected.is_over() {
     if expected.beat % 5 == 0 {
       player.expect_live(expected)
@@ -314,13 +310,12 @@ test "the sidebar ends with the keys that are of use" {
     ),
   )
 
-  var player = Player { app: app_in(situation), session: ui.Session.new((80, 24)) }
+  var player = Player.at(situation)
   expect player.words().ends_with(help)
 }
 
 test "the game needs 76 by 22, and stays paused when the window grows back" {
-  var player = Player.new()
-  player.session.resize((76, 22))
+  var player = Player.new(window: (76, 22))
   player.press(" ")
   player.wait(2)
   player.session.resize(each((75, 22), (76, 21)))
@@ -336,7 +331,7 @@ test "the game needs 76 by 22, and stays paused when the window grows back" {
 test "the report calls the gap at the top 12 o'clock" {
   // This fair has a gap at the start. The collector lets it go, and steps in when it's next beside
   // them.
-  var player = Player { app: new_app(4, :daisy_bell), session: ui.Session.new((80, 24)) }
+  var player = Player.new(4, :daisy_bell)
   player.app.steer(none)
   for _ in 0..20 { player.app.tick() }
   while player.app.round.level.fair.gap_beside(player.app.round.spot, :inward)?.hour != 12 {
@@ -409,7 +404,7 @@ test "the picture beside the report shows an unpaid rider in the collector's cel
   player.press(up)
   player.wait_for_end()
   expect player.screen().contains("Fares  14 of 32")
-  drawn = player.strip(0, 49).join("\n")
+  drawn = player.picture()
   expect (drawn.count("$"), drawn.count("&"), drawn.count("@")) == (17, 1, 0)
   expect player.frame().runs().any(line => {
     line.any(run => run.text == "&" and run.style == picture.collector_style)
@@ -438,7 +433,7 @@ test "p holds the old hand, and another p or any steering key lets it go on" {
 }
 
 test "a watching starts from the beginning and running, even if the last one was left paused" {
-  var player = Player { app: app_in(:watching_old_hand), session: ui.Session.new((80, 24)) }
+  var player = Player.at(:watching_old_hand)
   beginning = player.screen()
   player.wait(3)
   player.press("pvv")
@@ -448,7 +443,7 @@ test "a watching starts from the beginning and running, even if the last one was
 }
 
 test "the old hand's closing line stays, whatever p does" {
-  var player = Player { app: app_in(:watching_old_hand), session: ui.Session.new((80, 24)) }
+  var player = Player.at(:watching_old_hand)
   player.watch_to_end()
   ending = player.screen()
   player.press(each("p", "pp"))
@@ -456,8 +451,7 @@ test "the old hand's closing line stays, whatever p does" {
 }
 
 test "a window that's too small pauses the old hand" {
-  var player = Player { app: app_in(:watching_old_hand), session: ui.Session.new((75, 24)) }
-  _ = player.screen()
+  var player = Player.at(:watching_old_hand, window: (75, 24))
   player.wait(2)
   player.session.resize((80, 24))
   player.wait(2)
@@ -613,9 +607,7 @@ test "the pages are those of the book's fairs and the present one" {
 }
 
 test "the book pauses whatever is being watched" {
-  app = app_in(each(Situation.watching_old_hand, Situation.watching_best))
-  var player = Player { app, session: ui.Session.new((80, 24)) }
-  _ = player.screen()
+  var player = Player.at(each(Situation.watching_old_hand, Situation.watching_best))
   player.wait(2)
   for _ in 0..2 {
     player.press("b")
@@ -640,8 +632,7 @@ test "the evening has its time to spare once all six tunes are won" {
 }
 
 test "the longest report, a best's closing line and the page fit the smallest window" {
-  var player = Player.new(u32.max_value(), each(Tune.all))
-  player.session.resize((min_columns, min_rows))
+  var player = Player.new(u32.max_value(), each(Tune.all), smallest_window)
   Fs.free_bytes = 0
   player.copy_old_hand()
   for (key, text) in [("", "couldn't be saved."), ("y", "Your best took"), ("b", "s to spare")] {
@@ -664,10 +655,10 @@ test "t takes over a paused best, and the report covers the whole tune" {
   player.play(up)
   player.press("y")
   player.press_at(310, "p")
-  seen = (player.strip(0, 49), copy player.sidebar()[..15])
+  seen = (player.picture(), copy player.sidebar()[..15])
   player.press("t")
   player.wait(5)
-  expect (player.strip(0, 49), copy player.sidebar()[..15]) == seen
+  expect (player.picture(), copy player.sidebar()[..15]) == seen
   expect player.words().contains("Organ 31.0 s") and player.sidebar()[15] == "Your turn."
   player.expect_standing("Gondolas", 4)
   player.press("p")
@@ -745,7 +736,7 @@ test "it stays your turn through the book, idle keys and a small window, and r r
 }
 
 test "it's your turn only until p or a steering key first lets the round go on" {
-  var player = Player { app: app_in(:just_taken_over), session: ui.Session.new((80, 24)) }
+  var player = Player.at(:just_taken_over)
   expect player.sidebar()[15] == "Your turn."
   player.press(each("p", " ", up, down))
   player.wait(1)
@@ -769,8 +760,7 @@ test "t takes over from the old hand, which steers no more" {
 }
 
 test "t is listed, and works, only while a watched round is on the screen and hasn't ended" {
-  var player = Player.new(4, :galop)
-  player.session.resize((76, 22))
+  var player = Player.new(4, :galop, smallest_window)
   for key in [" ", "p", "p"] {
     player.expect_no_taking_over()
     player.press(key)
@@ -826,8 +816,7 @@ test "if the book is deleted during a helped round, there's no best to watch" {
 }
 
 test "a helped round's longest report fits the smallest window" {
-  var player = Player.new(u32.max_value(), :gladiators)
-  player.session.resize((min_columns, min_rows))
+  var player = Player.new(u32.max_value(), :gladiators, smallest_window)
   Fs.free_bytes = 0
   player.play(" ")
   player.finish_for_old_hand(100)
@@ -866,21 +855,20 @@ test "taking over at any beat, and steering the same way, gives the watched roun
 }
 
 test "a best's closing screen shows a rider who stopped at the gap that it was heading for" {
-  var player = Player.new(402, :galop)
-  player.session.resize((76, 22))
+  var player = Player.new(402, :galop, smallest_window)
   player.press(up)
   for tenths in [350, 300, 200, 150] { player.press_at(tenths, up) }
   player.press_at(10, down)
   player.wait_for_end()
   report = player.screen()
-  marked = player.strip(0, 45).join("\n")
+  marked = player.picture()
   expect report.contains("You collected 26 fares.")
   expect (marked.count("$"), marked.count("◆")) == (5, 1)
 
   player.press("y")
   player.watch_to_end()
   expect player.screen().contains("Your best took 26 fares.")
-  expect player.strip(0, 45).join("\n").count("$") == 6
+  expect player.picture().count("$") == 6
   player.press("y")
   expect player.screen() == report
 }
