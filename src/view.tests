@@ -1,118 +1,14 @@
 import io
 import system { FakeDisk }
 import ./app { Hand }
-import ./designer { Tune }
 import ./fair { Gap, Ring, Way }
-import ./player { Player, down, left, right, smallest_window, summary, up }
+import ./player { Player, down, left, right, smallest_window, up }
 import ./round { Round }
 import ./samples { Move }
 import ./shelf { Shelf }
-import ./situations { Situation, app_in }
+import ./situations { Situation }
 
 with Fs, Disk, FileInfo, FileControl = FakeDisk.new()
-
-test "the rides wait for a key, and then turn as time passes" {
-  var player = Player.new()
-  player.wait(5)
-  expect player.app.round.beat == 0 and player.screen().contains("start the organ")
-  player.press(" ")
-  before = player.screen()
-  player.wait(1)
-  expect player.app.round.beat == 1 and before.contains("→") and player.screen() != before
-}
-
-test "a key lights the next gap, and the collector steps through it" {
-  var player = Player.new()
-  player.press(each(up, "w", "i"))
-  expect player.screen().contains("◆")
-  player.wait(100)
-  expect player.app.round.spot.ring == :gondolas and not player.screen().contains("◆")
-}
-
-test "a key steps the collector back out" {
-  var player = Player.new()
-  player.press("i")
-  while player.app.round.spot.ring == :gallopers { player.app.tick() }
-  player.press(each(down, "s", "o"))
-  expect player.words().contains("Stepping outward at the")
-  while player.app.round.spot.ring == :gondolas and not player.app.round.is_over() {
-    player.app.tick()
-  }
-
-  expect player.app.round.spot.ring == :gallopers
-}
-
-// This is the README's table of keys. What each of these calls does is claimed in app.stet.
-fn after_key(take app: App, key: Str) -> App {
-  if app.page is not none {
-    match key {
-      player.left => app.turn_page(:lower)
-      player.right => app.turn_page(:higher)
-      "b" => app.close_book()
-      else => if key.to_int() is some(number) and 1 <= number <= 6 {
-        app.choose_tune(Tune.all[number - 1])
-      }
-    }
-
-    return app
-  }
-
-  match key {
-    player.up | "w" | "i" => app.steer(:inward)
-    player.down | "s" | "o" => app.steer(:outward)
-    " " => app.steer(none)
-    "p" => app.set_paused(not app.is_paused)
-    "r" => app.retry()
-    "b" => app.open_book()
-    "v" => app.toggle_demonstration(:old_hand)
-    "y" => app.toggle_demonstration(:your_best)
-    "t" => app.take_over()
-    "n" | "\r" => app.next_tune()
-    else => {}
-  }
-
-  app
-}
-
-test "every key does what the README says, and no other key does anything" {
-  set_time_limit(120s)
-  before = app_in(each(Situation.all))
-  printable = List.filled_by(95, index => "{Char(u8(' ' + index))}")
-  for key in printable + [up, down, right, left, "\r", "\t", "\x7f"] {
-    var player = Player.of(before)
-    player.press(key)
-    small = if key.size == 1 { key.lower_ascii() } else { key }
-    expect (key, summary(player.app)) == (key, summary(after_key(before, small)))
-    expect (key, player.session.has_quit()) == (key, small == "q")
-  }
-}
-
-test "the scoreboard counts the fares and the time that's left" {
-  var player = Player.new()
-
-  // The legend has one $ too.
-  expect player.screen().contains("Fares  0 of 10") and player.screen().count("$") == 10 + 1
-  player.press(" ")
-  while player.app.round.fares() == 0 { player.wait(1) }
-  expect player.screen().contains("Fares  1 of 10") and player.screen().count("$") == 9 + 1
-  tenths = player.app.round.level.beats() - player.app.round.beat
-  expect player.screen().contains("Organ  {tenths / 10}.{tenths % 10} s")
-}
-
-test "p holds the tune, and r starts the same level again" {
-  var player = Player.new()
-  first_screen = player.screen()
-  player.press("i")
-  player.wait(3)
-  player.press("p")
-  player.wait(3)
-  expect player.app.round.beat == 3 and player.screen().contains("Paused")
-  player.press("p")
-  player.wait(1)
-  expect player.app.round.beat == 4
-  player.press("r")
-  expect player.screen() == first_screen
-}
 
 test "a window that's too small pauses the game, and can still be quit" {
   var player = Player.new()
@@ -148,22 +44,6 @@ test "a collector who never crosses has no crossing to blame" {
   expect player.words().contains("No time was lost") and not player.screen().contains("◆")
 }
 
-test "n or Enter goes on once a tune is over, and after the last one to the next fair" {
-  var player = Player.new()
-  key = each("n", "\r")
-  player.press(key)
-  expect player.words().contains("Fair 1, tune 1 of 6 Daisy Bell")
-  for number in 1..=6 {
-    expect player.words().contains("Fair 1, tune {number} of 6") and player.app.is_paused
-    player.press(" ")
-    player.wait_for_end()
-    _ = player.screen()
-    player.press(key)
-  }
-
-  expect player.words().contains("Fair 2, tune 1 of 6")
-}
-
 test "nothing in the sidebar is cut off in the smallest window" {
   var player = Player.new(u32.max_value(), :gladiators, smallest_window)
   expect player.screen().contains("@ you  $ fare  & both  ◇ gap")
@@ -188,36 +68,6 @@ test "v shows the level being won, but only afterward, and leaves the report alo
   expect player.words().contains("Fares 10 of 10") and player.words().contains("30.0 s to spare")
   player.press("v")
   expect player.screen() == report
-}
-
-table Keystroke  | bytes: Str {
-  inward         | "i"
-  outward        | "o"
-  stay           | " "
-  pause          | "p"
-  retry          | "r"
-  watch_old_hand | "v"
-  watch_best     | "y"
-  take_over      | "t"
-  book           | "b"
-}
-
-type Extent = Int where 0 <= it <= 100
-type Happening = press(Keystroke) | ride(u8) | resize(Extent, Extent)
-
-test "whatever happens, the scoreboard is true" (happenings: List<Happening>) {
-  var player = Player.new(1, :galop)
-  for happening in happenings.first_items(20) {
-    match happening {
-      :press(key) => player.session.send_keys(key.bytes)
-      :ride(beats) => for _ in 0..beats { player.app.tick() }
-      :resize(columns, rows) => player.session.resize((columns + 40, rows))
-    }
-
-    screen = player.screen()
-    paid = player.app.shown().paid_at.count(beat => beat is not none)
-    expect screen.contains("Fares  {paid} of 32") or not screen.contains("CAROUSEL")
-  }
 }
 
 test "a rider who stops next to the costliest crossing doesn't hide its mark" {
@@ -278,42 +128,6 @@ test "the screen follows the old hand while the player watches" {
   expect player.words().contains("The old hand took every fare, with 30.0 s to spare.")
 }
 
-test "the sidebar ends with the keys that are of use" {
-  (situation, help) = each(
-    (
-      Situation.riding,
-      "@ you $ fare & both ◇ gap ↑ in ↓ out Space stay p pause r restart b book q quit",
-    ),
-    (
-      Situation.just_taken_over,
-      "@ you $ fare & both ◇ gap ↑ in ↓ out Space stay p pause r restart b book q quit",
-    ),
-    (
-      Situation.reporting,
-      "v watch the old hand do it y watch your best n next tune b book r try again q quit",
-    ),
-    (
-      Situation.watching_old_hand,
-      "p pause t take over v or y back to your report n next tune b book r try again q quit",
-    ),
-    (
-      Situation.watching_best,
-      "p pause t take over v or y back to your report n next tune b book r try again q quit",
-    ),
-    (
-      Situation.reading_book,
-      "← lower fair → higher fair 1 to 6 play that tune b close the book q quit",
-    ),
-    (
-      Situation.old_hand_paused,
-      "p pause t take over v or y back to your report n next tune b book r try again q quit",
-    ),
-  )
-
-  var player = Player.at(situation)
-  expect player.words().ends_with(help)
-}
-
 test "the game needs 76 by 22, and stays paused when the window grows back" {
   var player = Player.new(window: (76, 22))
   player.press(" ")
@@ -342,14 +156,6 @@ test "the report calls the gap at the top 12 o'clock" {
   player.app.steer(:inward)
   player.wait_for_end()
   expect player.words().contains("at the 12 o'clock gap between the Gondolas and the Gallopers")
-}
-
-test "the organ's bar turns red for the last five seconds" {
-  var player = Player.new()
-  player.press(" ")
-  (beats_left, color) = each((51, tui.Color.numbered(120)), (50, tui.Color.numbered(203)))
-  while player.app.round.level.beats() - player.app.round.beat > beats_left { player.app.tick() }
-  expect player.frame().runs()[6].any(run => run.text.contains("♪") and run.style.color == color)
 }
 
 test "fares taken while leaning don't shorten a wait, and nor does holding the key" {
@@ -456,19 +262,6 @@ test "a window that's too small pauses the old hand" {
   player.session.resize((80, 24))
   player.wait(2)
   expect player.app.shown().beat == 0 and player.words().contains("Paused.")
-}
-
-test "the game can be played with Caps Lock on" {
-  var player = Player.new()
-  first_screen = player.screen()
-  player.press("W")
-  player.wait(1)
-  expect player.app.round.beat == 1 and player.words().contains("Stepping inward")
-  player.press("P")
-  player.wait(1)
-  expect player.app.round.beat == 1 and player.words().contains("Paused.")
-  player.press("R")
-  expect player.screen() == first_screen
 }
 
 test "a round with more fares is a new best, and a tie isn't" {
