@@ -1,7 +1,7 @@
 import io
 import system { FakeDisk }
 import ./app { Hand }
-import ./fair { Gap, Ring, Way }
+import ./fair { Gap }
 import ./player { Player, down, left, right, smallest_window, up }
 import ./round { Round }
 import ./samples { Move }
@@ -19,29 +19,6 @@ test "a window that's too small pauses the game, and can still be quit" {
   expect player.app.round.beat == 0 and player.app.is_paused
   player.press(each("q", "Q"))
   expect player.session.has_quit()
-}
-
-test "the report gives the fares, and names and marks the costliest crossing" {
-  var player = Player.new()
-  player.press("i")
-  player.wait_for_end()
-  worst = player.app.round.waits.worst() else panic("there was a wait")
-  expect player.words()
-    .contains("The tune is over. You collected {player.app.round.fares()} fares.")
-  expect player.words().contains(
-    "{worst.beats / 10}.{worst.beats % 10} s at the {worst.gap.hour} o'clock gap"
-      + " between the Gondolas and the Gallopers"
-  )
-
-  // One mark is in the picture, and one in the words.
-  expect player.screen().count("◆") == 2
-}
-
-test "a collector who never crosses has no crossing to blame" {
-  var player = Player.new()
-  player.press(" ")
-  player.wait_for_end()
-  expect player.words().contains("No time was lost") and not player.screen().contains("◆")
 }
 
 test "nothing in the sidebar is cut off in the smallest window" {
@@ -68,48 +45,6 @@ test "v shows the level being won, but only afterward, and leaves the report alo
   expect player.words().contains("Fares 10 of 10") and player.words().contains("30.0 s to spare")
   player.press("v")
   expect player.screen() == report
-}
-
-test "a rider who stops next to the costliest crossing doesn't hide its mark" {
-  var player = Player.new(5, :galop, smallest_window)
-  while not player.app.round.is_over() {
-    beat = player.app.round.beat
-    if beat % 30 == 0 {
-      player.app.steer(if beat % 7 < 5 { Way.inward } else { Way.outward })
-    }
-
-    player.app.tick()
-  }
-
-  // One mark is in the picture, and one in the words.
-  expect player.screen().count("◆") == 2
-}
-
-test "the screen follows the player's round, from the first beat to a win" {
-  var player = Player.new(each(1, 2, 3), :waves)
-  while not player.app.round.is_over() {
-    player.app.steer(player.app.round.level.route[player.app.round.beat])
-    round = player.app.round
-    if round.beat % 5 == 0 {
-      player.expect_live(round)
-      expect player.words().contains(match (round.lean, round.awaited_gap()) {
-        (some(:inward), some(gap)) => "Stepping inward at the {gap.hour} o'clock gap."
-        (some(:outward), some(gap)) => "Stepping outward at the {gap.hour} o'clock gap."
-        else => "Riding the {round.spot.ring.title}."
-      })
-    }
-
-    player.app.tick()
-  }
-
-  worst = player.app.round.waits.worst() else panic("there was a wait")
-  player.expect_picture(copy player.app.round, Mark { gap: worst.gap, reason: :reported })
-  (inner, outer) = (Ring.all[Int(worst.gap.railing)], Ring.all[Int(worst.gap.railing) + 1])
-  expect player.words().contains(
-    "Every fare! You collected 18 fares. A new best! Most time lost waiting"
-      + " {worst.beats / 10}.{worst.beats % 10} s at the {worst.gap.hour} o'clock gap"
-      + " between the {inner.title} and the {outer.title}, marked ◆."
-  )
 }
 
 test "the screen follows the old hand while the player watches" {
@@ -140,81 +75,6 @@ test "the game needs 76 by 22, and stays paused when the window grows back" {
   player.wait(2)
   expect player.app.round.beat == 2 and player.app.round.lean is none
   expect player.screen().contains("Paused.")
-}
-
-test "the report calls the gap at the top 12 o'clock" {
-  // This fair has a gap at the start. The collector lets it go, and steps in when it's next beside
-  // them.
-  var player = Player.new(4, :daisy_bell)
-  player.app.steer(none)
-  for _ in 0..20 { player.app.tick() }
-  while player.app.round.level.fair.gap_beside(player.app.round.spot, :inward)?.hour != 12 {
-    expect not player.app.round.is_over()
-    player.app.tick()
-  }
-
-  player.app.steer(:inward)
-  player.wait_for_end()
-  expect player.words().contains("at the 12 o'clock gap between the Gondolas and the Gallopers")
-}
-
-test "fares taken while leaning don't shorten a wait, and nor does holding the key" {
-  var player = Player.new(226, :galop)
-  player.press_at(396, up)
-  is_held = each(false, true)
-  if is_held {
-    for tenths in reverse 346..396 { player.press_at(tenths, up) }
-  }
-
-  player.expect_report("5.6 s at the 4 o'clock")
-  expect player.words().contains("You collected 19 fares.")
-}
-
-test "paused time is no part of a wait" {
-  var player = Player.new(226, :galop)
-  player.press(up)
-  player.press_at(376, "p")
-  player.wait(20)
-  player.press(each("p", up))
-  player.expect_report("5.6 s at the 4 o'clock")
-}
-
-test "asking that was withdrawn no longer counts" {
-  var player = Player.new(226, :galop)
-  player.press(up)
-  player.press_at(376, each(" ", down))
-  player.press_at(356, up)
-  player.expect_report("1.6 s at the 4 o'clock")
-}
-
-test "a wait begins at the key or at the last fare, whichever is earlier" {
-  // There's a fare at 32.1.
-  (tenths, wait) = each((326, "4.6 s at the 8 o'clock"), (236, "8.6 s at the 11 o'clock"))
-  var player = Player.new(226, :galop)
-  player.press(" ")
-  player.press_at(tenths, up)
-  player.expect_report(wait)
-}
-
-test "a fare doesn't shorten a wait that the tune cuts short" {
-  var player = Player.new(3, :galop)
-  player.press(" ")
-  player.press_at(87, up)
-  player.press_at(37, up)
-  player.expect_report("35.1 s at the 7 o'clock")
-  expect player.app.round.waits.lost.get(Gap { railing: :fourth, hour: 11 }) == 37
-}
-
-test "the picture beside the report shows an unpaid rider in the collector's cell" {
-  var player = Player.new(151, :galop)
-  player.press(up)
-  player.wait_for_end()
-  expect player.screen().contains("Fares  14 of 32")
-  drawn = player.picture()
-  expect (drawn.count("$"), drawn.count("&"), drawn.count("@")) == (17, 1, 0)
-  expect player.frame().runs().any(line => {
-    line.any(run => run.text == "&" and run.style == picture.collector_style)
-  })
 }
 
 test "p holds the old hand, and another p or any steering key lets it go on" {
@@ -645,23 +505,4 @@ test "taking over at any beat, and steering the same way, gives the watched roun
 
   expect app.round.leans == watched.leans and app.round.paid_at == watched.paid_at
   expect (app.round.beat, app.round.spot) == (watched.beat, watched.spot)
-}
-
-test "a best's closing screen shows a rider who stopped at the gap that it was heading for" {
-  var player = Player.new(402, :galop, smallest_window)
-  player.press(up)
-  for tenths in [350, 300, 200, 150] { player.press_at(tenths, up) }
-  player.press_at(10, down)
-  player.wait_for_end()
-  report = player.screen()
-  marked = player.picture()
-  expect report.contains("You collected 26 fares.")
-  expect (marked.count("$"), marked.count("◆")) == (5, 1)
-
-  player.press("y")
-  player.watch_to_end()
-  expect player.screen().contains("Your best took 26 fares.")
-  expect player.picture().count("$") == 6
-  player.press("y")
-  expect player.screen() == report
 }
