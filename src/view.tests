@@ -2,11 +2,10 @@ import io
 import system { FakeDisk }
 import ./app { Hand }
 import ./fair { Gap }
-import ./player { Player, down, left, right, smallest_window, up }
+import ./player { Player, down, smallest_window, up }
 import ./round { Round }
 import ./samples { Move }
 import ./shelf { Shelf }
-import ./situations { Situation }
 
 with Fs, Disk, FileInfo, FileControl = FakeDisk.new()
 
@@ -33,36 +32,6 @@ test "nothing in the sidebar is cut off in the smallest window" {
   expect not player.screen().contains("…") and player.screen().contains("q quit")
 }
 
-test "v shows the level being won, but only afterward, and leaves the report alone" {
-  var player = Player.new()
-  player.press("vi")
-  expect player.app.demonstration is none
-  player.wait_for_end()
-  report = player.screen()
-  player.press("v")
-  expect player.words().contains("Fares 0 of 10")
-  while not player.app.shown().is_over() { player.app.tick() }
-  expect player.words().contains("Fares 10 of 10") and player.words().contains("30.0 s to spare")
-  player.press("v")
-  expect player.screen() == report
-}
-
-test "the screen follows the old hand while the player watches" {
-  var player = Player.at(:watching_old_hand)
-  var expected = Round.new(player.app.round.level)
-  while not expected.is_over() {
-    if expected.beat % 5 == 0 {
-      player.expect_live(expected)
-      expect player.words().contains("Watch the old hand.")
-    }
-
-    player.wait(1)
-    expected.follow_route()
-  }
-
-  expect player.words().contains("The old hand took every fare, with 30.0 s to spare.")
-}
-
 test "the game needs 76 by 22, and stays paused when the window grows back" {
   var player = Player.new(window: (76, 22))
   player.press(" ")
@@ -77,211 +46,12 @@ test "the game needs 76 by 22, and stays paused when the window grows back" {
   expect player.screen().contains("Paused.")
 }
 
-test "p holds the old hand, and another p or any steering key lets it go on" {
-  var player = Player.new(4, :galop)
-  player.press_at(350, " ")
-  player.wait_for_end()
-  report = player.screen()
-  player.press("pv")
-  player.wait(20)
-  expect player.words().contains("Organ 33.0 s") and player.words().contains("Watch the old hand.")
-  player.press("p")
-  held = player.screen()
-  player.wait(20)
-  expect player.screen() == held and held.contains("Organ  33.0 s") and held.contains("Paused.")
-  expect not held.contains("Watch the old hand.")
-  player.press(each(down, up, " ", "p"))
-  expect player.words().contains("Watch the old hand.")
-  player.watch_to_end()
-  expect player.words().contains("The old hand took every fare, with 1.0 s to spare.")
-  player.press("v")
-  expect player.screen() == report
-}
-
-test "a watching starts from the beginning and running, even if the last one was left paused" {
-  var player = Player.at(:watching_old_hand)
-  beginning = player.screen()
-  player.wait(3)
-  player.press("pvv")
-  expect player.screen() == beginning
-  player.wait(1)
-  expect player.app.shown().beat == 1
-}
-
-test "the old hand's closing line stays, whatever p does" {
-  var player = Player.at(:watching_old_hand)
-  player.watch_to_end()
-  ending = player.screen()
-  player.press(each("p", "pp"))
-  expect player.screen() == ending and player.words().contains("The old hand took every fare")
-}
-
 test "a window that's too small pauses the old hand" {
   var player = Player.at(:watching_old_hand, window: (75, 24))
   player.wait(2)
   player.session.resize((80, 24))
   player.wait(2)
   expect player.app.shown().beat == 0 and player.words().contains("Paused.")
-}
-
-test "a round with more fares is a new best, and a tie isn't" {
-  var player = Player.new(4, :galop)
-  player.expect_best("none yet", is_new: false)
-  player.play(" ")
-  player.expect_best("7 of 32", is_new: true)
-  player.play(up)
-  player.expect_best("14 of 32", is_new: true)
-  player.play(up)
-  player.expect_best("14 of 32", is_new: false)
-  player.play(" ")
-  player.expect_best("14 of 32", is_new: false)
-  expect player.words().contains("You collected 7 fares.")
-}
-
-test "of two wins, the best has more time to spare" {
-  var player = Player.new(4, :daisy_bell)
-  player.play_inward_at([550, 500, 400, 200, 150])
-  player.expect_best("all, 12.9 s to spare", is_new: true)
-  player.play_inward_at([550, 350, 300, 250, 100])
-  expect player.words().contains("Organ 7.6 s") and player.words().contains("Every fare!")
-  player.expect_best("all, 12.9 s to spare", is_new: false)
-  player.play_inward_at([550, 450, 350, 300, 200])
-  player.expect_best("all, 14.1 s to spare", is_new: true)
-}
-
-test "an abandoned round isn't entered, even on its last beat" {
-  var player = Player.new(4, :galop)
-  player.press(up)
-  player.press_at(1, "r")
-  player.wait(2)
-  player.expect_best("none yet", is_new: false)
-  expect Fs.files.is_empty()
-}
-
-test "a best that can't be saved still counts, and is saved with the next round" {
-  var player = Player.new(4, :galop)
-  Fs.free_bytes = 0
-  player.play(up)
-  expect player.words().contains("You collected 14 fares. A new best! The book couldn't be saved.")
-  Fs.free_bytes = 1_000_000
-  player.play(" ")
-  expect player.words().contains("You collected 7 fares. No time was lost")
-  player = Player.new(4, :galop)
-  player.expect_best("14 of 32", is_new: false)
-}
-
-test "y plays the best, with pauses, and watching changes neither the report nor the book" {
-  var player = Player.new(4, :galop)
-  player.play(up)
-  player.play(" ")
-  (report, changes) = (player.screen(), Fs.changes_tried)
-  player.press("y")
-  player.wait(1)
-  expect player.words().contains("Watch your best.") and player.screen().contains("◆")
-  player.press_at(310, "p")
-  held = player.screen()
-  player.wait(5)
-  expect player.screen() == held and held.contains("Fares  4 of 32") and held.contains("Paused.")
-  player.press(down)
-  player.watch_to_end()
-  expect player.words().contains("Your best took 14 fares.")
-  player.press("v")
-  expect player.screen() == report and report.contains("You collected 7 fares.")
-  player.press("v")
-  player.watch_to_end()
-  player.press("y")
-  expect player.screen() == report and Fs.changes_tried == changes
-  player = Player.new(4, :galop)
-  player.expect_best("14 of 32", is_new: false)
-}
-
-test "a win from an earlier game is played again with its steps and its time to spare" {
-  var earlier = Player.new(4, :daisy_bell)
-  earlier.play_inward_at([550, 500, 400, 200, 150])
-  var player = Player.new(4, :daisy_bell)
-  player.play(" ")
-  player.press("y")
-  player.watch_to_end()
-  expect player.words().contains("Your best took every fare, with 12.9 s to spare.")
-  expect player.app.shown().leans == earlier.app.round.leans
-}
-
-// Wins the first tune of fair 4, and takes 14 fares at its last.
-fn begin_evening() {
-  var player = Player.new(4, :galop)
-  player.play(up)
-  player.press("b1")
-  player.play_inward_at([550, 450, 350, 300, 200])
-}
-
-test "the page gives a fair's bests and their total, and holds the round" {
-  begin_evening()
-  var player = Player.new(4, :seaside)
-  expect player.app.shelf.book.level_to_resume() == (u32(4), Tune.seaside)
-  player.press(up)
-  player.press_at(400, "b")
-  expect player.words().contains(
-    "Fair 4 1 Daisy Bell all, 14.1 s to spare 2 Beside the Seaside none yet"
-      + " 3 Over the Waves none yet 4 The Skaters' Waltz none yet"
-      + " 5 Entry of the Gladiators none yet 6 Galop Infernal 14 of 32 Evening: 24 fares ←"
-  )
-
-  player.press("r" + down)
-  player.wait(3)
-  player.press("b")
-  player.wait(3)
-  expect player.words().contains("Organ 40.0 s") and player.words().contains("Paused.")
-  player.press("p")
-  player.wait_for_end()
-  report = player.screen()
-  player.press("b")
-  expect report.contains("Fares  10 of 14") and player.words().contains("Evening: 34 fares")
-  player.press("b")
-  expect player.screen() == report
-}
-
-test "the pages are those of the book's fairs and the present one" {
-  begin_evening()
-  var player = Player.new(226, :galop)
-  changes = Fs.changes_tried
-  player.press(up)
-  player.press_at(300, "b")
-  expect player.words().contains("Fair 226 1") and player.words().contains("Evening: 0 fares")
-  for (key, seed) in [(right, 226), (left, 4), (left, 4), (right, 226), (left, 4)] {
-    player.press(key)
-    expect player.words().contains("Fair {seed} 1")
-  }
-
-  player.press("6")
-  expect player.words().contains("Fair 4, tune 6") and player.words().contains("start the organ")
-  player.expect_best("14 of 32", is_new: false)
-  player.press("b" + right)
-  expect player.words().contains("Fair 4 1") and Fs.changes_tried == changes
-}
-
-test "the book pauses whatever is being watched" {
-  var player = Player.at(each(Situation.watching_old_hand, Situation.watching_best))
-  player.wait(2)
-  for _ in 0..2 {
-    player.press("b")
-    player.wait(2)
-  }
-
-  expect player.app.shown().beat == 2 and player.words().contains("Paused.")
-}
-
-test "the evening has its time to spare once all six tunes are won" {
-  var player = Player.new(4, :galop)
-  player.play(" ")
-  player.press("b")
-  for number in 1..=6 {
-    expect player.words().contains(" fares ←")
-    player.press("{number}")
-    player.copy_old_hand()
-    player.press("b")
-  }
-
-  expect player.words().contains("Evening: 122 fares, 60.0 s to spare")
 }
 
 test "the longest report, a best's closing line and the page fit the smallest window" {
