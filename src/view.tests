@@ -1,5 +1,6 @@
+// The size of the window.
 import system { FakeDisk }
-import ./player { Player, smallest_window }
+import ./player { Player, smallest_window, up }
 
 with Fs, Disk, FileInfo, FileControl = FakeDisk.new()
 
@@ -12,18 +13,6 @@ test "a window that's too small pauses the game, and can still be quit" {
   expect player.app.round.beat == 0 and player.app.is_paused
   player.press(each("q", "Q"))
   expect player.session.has_quit()
-}
-
-test "nothing in the sidebar is cut off in the smallest window" {
-  var player = Player.new(u32.max_value(), :gladiators, smallest_window)
-  expect player.screen().contains("@ you  $ fare  & both  ◇ gap")
-  expect not player.screen().contains("…") and player.screen().contains("q quit")
-  player.press("i")
-  player.wait_for_end()
-  expect not player.screen().contains("…") and player.screen().contains("q quit")
-  player.press("v")
-  player.watch_to_end()
-  expect not player.screen().contains("…") and player.screen().contains("q quit")
 }
 
 test "the game needs 76 by 22, and stays paused when the window grows back" {
@@ -48,24 +37,34 @@ test "a window that's too small pauses the old hand" {
   expect player.app.shown().beat == 0 and player.words().contains("Paused.")
 }
 
-test "the longest report, a best's closing line and the page fit the smallest window" {
-  var player = Player.new(u32.max_value(), each(Tune.all), smallest_window)
-  Fs.free_bytes = 0
-  player.copy_old_hand()
-  for (key, text) in [("", "couldn't be saved."), ("y", "Your best took"), ("b", "s to spare")] {
-    player.press(key)
-    player.watch_to_end()
-    screen = player.screen()
-    expect screen.contains(text) and screen.contains("q quit") and not screen.contains("…")
-  }
+// A line that's too long would end in "…", and a screen that's too tall would lose its last keys.
+fn expect_uncut(screen: Str, texts: [Str]) {
+  for text in texts { expect screen.contains(text) }
+  expect screen.contains("q quit") and not screen.contains("…")
 }
 
-test "a helped round's longest report fits the smallest window" {
-  var player = Player.new(u32.max_value(), :gladiators, smallest_window)
-  Fs.free_bytes = 0
-  player.play(" ")
+test "nothing is cut off in the smallest window" {
+  var player = Player.new(u32.max_value(), each(Tune.all), smallest_window)
+  expect_uncut(player.screen(), ["@ you  $ fare  & both  ◇ gap"])
+  player.play(up)
+  expect_uncut(player.screen(), ["A new best!"])
+
+  // A report is longest when the book can't be saved.
+  Fs.denied = ["book"]
   player.finish_for_old_hand(100)
-  screen = player.screen()
-  expect screen.contains("Helped, so it isn't a best.") and screen.contains("couldn't be saved.")
-  expect screen.contains("q quit") and not screen.contains("…")
+  expect_uncut(player.screen(), ["Helped, so it isn't a best.", "couldn't be saved."])
+  player.press("r")
+  player.copy_old_hand()
+  expect_uncut(player.screen(), ["A new best!", "couldn't be saved."])
+
+  for (key, closing_line) in [("v", "The old hand took"), ("y", "Your best took")] {
+    player.press(key)
+    expect_uncut(player.screen(), ["t take over"])
+    player.watch_to_end()
+    expect_uncut(player.screen(), [closing_line])
+    player.press(key)
+  }
+
+  player.press("b")
+  expect_uncut(player.screen(), ["THE TAKINGS BOOK", "s to spare"])
 }
