@@ -1,5 +1,5 @@
 import system { FakeDisk }
-import ./player { Player, down, left, right, up }
+import ./player { Player, down, left, right, smallest_window, up }
 
 with Fs, Disk, FileInfo, FileControl = FakeDisk.new()
 
@@ -68,4 +68,22 @@ test "the evening has its time to spare once all six tunes are won" {
   }
 
   expect player.words().contains("Evening: 122 fares, 60.0 s to spare")
+}
+
+test "fair 0 comes after the highest fair, and the book has a page for each" {
+  var player = Player.new(4294967295, :galop, smallest_window)
+  player.play(" ")
+  expect player.words().contains("You collected 8 fares.")
+  player.press("n")
+  player.wait(2)
+  expect player.words().contains("Fair 0, tune 1 of 6") and player.words().contains("Organ 59.4 s")
+  player.press(" ")
+  player.wait_for_end()
+  expect player.words().contains("You collected 1 fare.")
+  player.expect_best("1 of 10", is_new: true)
+  player.press("b")
+  expect player.words().contains("Fair 0 1") and player.words().contains("Evening: 1 fare ←")
+  player.press(right)
+  expect player.words().contains("Fair 4294967295 1")
+  expect player.words().contains("Evening: 8 fares")
 }
