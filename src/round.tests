@@ -1,7 +1,7 @@
 import random { Rng }
 import ./fair { Fair, Railing, Seat, Speed }
 import ./designer { Tune }
-import ./samples { far_rider, near_rider, outer_gap }
+import ./samples { Move, far_rider, near_rider, outer_gap }
 import ./waits { Delay }
 
 fn new_round(riders: [Seat] = [far_rider], beats: Size = 300) -> Round {
@@ -124,20 +124,18 @@ test "a wait that the tune cuts short counts, if the collector meant to cross" {
   expect round.waits.worst() == if is_leaning { Delay { gap: outer_gap, beats: 300 } } else { none }
 }
 
-type Command { lean: Way?, beats: u8 }
-
 // A round that was played to its end, where the collector was at each beat, the way that they were
 // still hoping to step, and the beats at which they changed their mind.
 type Record { round: Round, trail: List<Spot>, lean: Way?, asked_at: List<Int> = [] }
 
-fn record_of(chosen: Level, commands: [Command]) -> Record {
+fn record_of(chosen: Level, moves: [Move]) -> Record {
   var record = Record { round: Round.new(chosen), trail: [chosen.start], lean: none }
-  for command in commands {
+  for move in moves {
     if record.round.is_over() { break }
-    record.round.lean_toward(command.lean)
-    if command.lean != record.lean { record.asked_at.push(record.round.beat) }
-    record.lean = command.lean
-    record.ride(command.beats)
+    record.round.lean_toward(move.way)
+    if move.way != record.lean { record.asked_at.push(record.round.beat) }
+    record.lean = move.way
+    record.ride(move.beats)
   }
 
   record.ride(chosen.beats())
@@ -202,8 +200,8 @@ fn Record.model_delays(self) -> List<Delay> {
   lost.map((gap, beats) => Delay { gap, beats })
 }
 
-fn expect_model_waits(chosen: Level, commands: [Command]) {
-  record = record_of(chosen, commands)
+fn expect_model_waits(chosen: Level, moves: [Move]) {
+  record = record_of(chosen, moves)
   (round, delays) = (record.round, record.model_delays())
   expect round.is_over() and round.waits.lost.map((gap, beats) => Delay { gap, beats }) == delays
   expect delays.sum(delay => delay.beats) <= round.beat
@@ -212,8 +210,8 @@ fn expect_model_waits(chosen: Level, commands: [Command]) {
 
 const busy_level = designer.design(5, Tune.waves)
 
-test "any play loses the time that its record shows" (commands: List<Command>) {
-  expect_model_waits(busy_level, commands)
+test "any play loses the time that its record shows" (moves: List<Move>) {
+  expect_model_waits(busy_level, moves)
 }
 
 fn random_lean(edit rng: Rng) -> Way? { [none, some(Way.inward), some(Way.outward)][rng.below(3)] }
@@ -240,9 +238,9 @@ fn rough_level(edit rng: Rng) -> Level {
 test "so does busy play of any level, up to its last beat" (seed: u64) {
   var rng = random.new(seed)
   chosen = rough_level(edit rng)
-  commands = List.filled_by(40, _ => {
-    Command { lean: random_lean(edit rng), beats: u8(rng.below(40)) }
+  moves = List.filled_by(40, _ => {
+    Move { way: random_lean(edit rng), beats: u8(rng.below(40)) }
   })
 
-  expect_model_waits(chosen, commands)
+  expect_model_waits(chosen, moves)
 }
