@@ -1,18 +1,13 @@
 // Checks that a book of 1,000 full fairs is quick to save, and for the built program to show.
 import bytes
 import crc
-import exec
 import io
-import net
-import settings
-import system
-import tasks
-import extra/tui
 import /src/book { Book }
 import /src/designer { Tune }
 import /src/round { Round }
 import /src/shelf { Shelf }
 import /src/takings { Takings }
+import ./built_game { Game, left }
 
 // Each job takes some tens of milliseconds, so this leaves room for a busy machine.
 const time_limit = 2s
@@ -47,37 +42,16 @@ fn write_book(path: Path) {
   })
 }
 
-fn wait_for(terminal: net.Conn, edit screen: tui.Pane, text: Str) {
-  while not screen.frame(0).text().contains(text) {
-    output = tasks.limit_waits(10s, () => terminal.next()) catch _ { none }
-    _ = screen.push(output else panic("it didn't show {text}, but {screen.frame(0).text()}"))
-  }
-}
-
 fn browse(state_folder: Path) {
-  program = settings.program("PROGRAM") else panic("PROGRAM isn't set")
-  options = exec.Start {
-    input: :terminal,
-    output: :terminal,
-    rows: 24,
-    columns: 80,
-    input_permit: exec.any_input(),
-    settings: [
-      exec.EnvVar { name: "XDG_STATE_HOME", value: system.any_setting(state_folder.display()) },
-    ],
-  }
-
-  :started(child) = exec.start(program, options) else panic("it didn't start")
-  terminal = Exec.stream(child, :input) else panic("it has no terminal")
-  var screen = tui.Pane.new(80, 24, 0)
-  expect_quick("the start", () => wait_for(terminal, edit screen, "Fair 1000, tune 2"))
+  var game = Game.start(state_folder)
+  expect_quick("the start", () => game.wait_for("Fair 1000, tune 2"))
   expect_quick("ten pages", () => {
-    terminal.add("b{"\x1b[D".repeat(10)}".bytes)
-    wait_for(terminal, edit screen, "Fair 990")
+    game.press("b" + left.repeat(10))
+    game.wait_for("Fair 990")
   })
 
-  wait_for(terminal, edit screen, "Evening: 122 fares, 60.0 s to spare")
-  _ = take child  // This ends the game.
+  game.wait_for("Evening: 122 fares, 60.0 s to spare")
+  game.quit()
 }
 
 fn main() {
