@@ -3,7 +3,7 @@
 import os
 from functools import partial
 
-from game import GALOP, UP, Game, expect_best, run_together
+from game import GALOP, UP, Game, expect_best, matches, run_together
 
 USUAL = ".local/state/carousel/book"
 GLADIATORS = ["--fair", "4", "--tune", "5"]
@@ -28,7 +28,7 @@ def link(path, target):
 
 def expect_no_new_best(game):
     report = game.play(" ", "Best 14 of 32.*You collected 7 fares")
-    assert "Anewbest" not in report and "couldn't" not in report, report
+    assert not matches("A new best|couldn't be saved", report), report
     game.quit()
 
 
@@ -64,7 +64,7 @@ def link_to_missing_book(home):
     game = Game(home, GALOP)
     game.wait_for("Best none yet")
     report = game.play(UP, "A new best!")
-    assert "couldn't" not in report, report
+    assert not matches("couldn't be saved", report), report
     game.quit()
     assert (home / USUAL).is_symlink()
     expect_best(home, [*GALOP, "--book", home / "synced/book"], "14 of 32")
@@ -164,9 +164,21 @@ def no_book(has_folder, home):
     expect_best(home, [*GALOP, "--book", home / USUAL], "14 of 32")
 
 
+def named_book(home):
+    """A whole tune ends with its report, and writes nothing but the file that --book names."""
+    game = Game(home, [*GALOP, "--book", "book"])
+    game.wait_for("Fares 0 of 32")
+    game.play(
+        UP,
+        "The tune is over.*You collected 14 fares.*1.0 s at the 1 o'clock gap.*Gondolas.*Gallopers",
+    )
+    assert os.listdir(home) == ["book"]
+    game.quit()
+
+
 run_together(
     [moved_book, new_best_in_moved_book, link_made_during_game, link_to_other_file]
-    + [link_to_missing_book, windows_folder_on_linux, second_book_on_linux]
+    + [link_to_missing_book, windows_folder_on_linux, second_book_on_linux, named_book]
     + [partial(no_book, has_folder) for has_folder in [False, True]]
     + [
         partial(any_link, setting, make_link, is_made_late)

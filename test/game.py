@@ -18,6 +18,11 @@ UP = "\x1b[A"
 GALOP = ["--fair", "4", "--tune", "6"]
 
 
+def matches(pattern, drawn):
+    """Finds a pattern in what `Game.read` returned. That has no spaces, so the pattern's go too."""
+    return re.findall(pattern.replace(" ", ""), drawn, re.DOTALL)
+
+
 class Game:
     """`home` is the player's home and working folder. Standard error goes to a pipe."""
 
@@ -40,7 +45,10 @@ class Game:
         os.write(self.keyboard, keys.encode())
 
     def read(self, seconds):
-        """Returns what's drawn in that time, without escape sequences or spaces."""
+        """Returns what's drawn in that time, to be searched with `matches`.
+
+        A space may be drawn by moving the cursor, so spaces go along with the escape sequences.
+        """
         output, deadline = b"", time.monotonic() + seconds
         while select.select([self.keyboard], [], [], max(deadline - time.monotonic(), 0))[0]:
             try:
@@ -56,7 +64,7 @@ class Game:
         """Only changes are sent to a terminal, so this asks for the whole screen with Ctrl-L."""
         for _ in range(200):
             text = self.read(0.5)
-            if re.search(pattern.replace(" ", ""), text, re.DOTALL):
+            if matches(pattern, text):
                 return text
             assert self.process.poll() is None, f"it ended before {pattern}: {self.end()}"
             self.press("\x0c")

@@ -1,12 +1,11 @@
 #!/usr/bin/env python3
 """Suspends the built game under a real shell, which the simulated machine only imitates."""
 import os
-import re
 import shlex
 import signal
 from functools import partial
 
-from game import GALOP, PROGRAM, UP, Game, run_together
+from game import GALOP, PROGRAM, UP, Game, matches, run_together
 
 
 def suspend(stop, home):
@@ -19,7 +18,7 @@ def suspend(stop, home):
     shell.read(3)
     shell.press("fg\n")
 
-    held = re.findall(r"Organ([\d.]+)s", shell.wait_for("Organ.*Paused"))[-1]
+    held = matches(r"Organ ([\d.]+) s", shell.wait_for("Organ.*Paused"))[-1]
     shell.read(2)
     shell.press("\x0c")
     shell.wait_for(f"Organ {held} s.*Paused")
