@@ -54,11 +54,12 @@ pub fn Shelf.enter(edit self, seed: u32, tune: Tune, round: Takings) -> Entry {
   }
 
   // A book that can't be saved can often still be read.
-  var standing = read_book(@place) catch _ { copy @book.value }
+  known = read_book(@place) catch _ { copy @book.value }
   var additions = copy @unsaved
   _ = additions.enter(seed, tune, round)
-  is_saved = save(@place, additions, edit standing)
+  Attempt { is_saved, found } = save(@place, additions)
 
+  var standing = found else known
   standing.enter_all(@unsaved)
   is_new_best = standing.enter(seed, tune, round)
   @book = Frozen.of(standing)
@@ -73,10 +74,11 @@ pub fn Shelf.visit(edit self, seed: u32) -> Bool {
   claim identical(@unsaved.bests, old @unsaved.bests) or (result and @unsaved.bests.is_empty())
   claim result or @unsaved.last_fair == seed
 
-  var standing = read_book(@place) catch _ { copy @book.value }
+  known = read_book(@place) catch _ { copy @book.value }
   @unsaved.visit(seed)
-  is_saved = save(@place, @unsaved, edit standing)
+  Attempt { is_saved, found } = save(@place, @unsaved)
 
+  var standing = found else known
   standing.enter_all(@unsaved)
   @book = Frozen.of(standing)
   if is_saved { @unsaved = Book.new() }
@@ -87,48 +89,52 @@ pub fn Shelf.visit(edit self, seed: u32) -> Bool {
 pub fn Shelf.save_bests(edit self) {
   claim identical(@book, old @book)
   claim if (old self).has_unsaved_bests() {
-    any save(_, additions, _) returned is_saved {
-      additions == old @unsaved and @has_unsaved_bests() == not is_saved
+    any save(_, additions) returned attempt {
+      additions == old @unsaved and @has_unsaved_bests() == not attempt.is_saved
     }
   } else {
     save never called and not @has_unsaved_bests()
   }
 
-  var found = Book.new()
-  if @has_unsaved_bests() and save(@place, @unsaved, edit found) { @unsaved = Book.new() }
+  if @has_unsaved_bests() and save(@place, @unsaved).is_saved { @unsaved = Book.new() }
 }
 
-// Returns whether the additions were saved. If it gets its turn at the file, it sets `found` to
-// what that held.
-fn save(place: Place, additions: Book, edit found: Book) -> Bool {
-  claim never uses files except [files.read, io.make_private_folders, io.update]
-  claim if result { io.update returned _ }
+// What came of a save. If it got its turn and could read the file, `found` is what that held.
+data Attempt { is_saved: Bool, found: Book? }
 
-  path = place.path() else return false
+fn save(place: Place, additions: Book) -> Attempt {
+  claim never uses files except [files.read, io.make_private_folders, io.update]
+  claim if result.is_saved { io.update returned _ }
+
+  path = place.path() else return Attempt { is_saved: false, found: none }
+  var found: Book? = none
 
   // A signal that comes as the round ends mustn't cancel its save.
   as_cleanup(() => {
     if place is :own_folder(folder) and not io.exists(folder) { io.make_private_folders(folder) }
     io.update(path, wait: longest_wait, contents => {
-      found = if contents is some(saved) {
-        decode(saved) else fail Damaged { path: path.display() }
-      } else {
-        Book.new()
-      }
-
-      encode_with(found, additions)
+      held = book_in(path, contents)
+      updated = encode_with(held, additions)
+      found = held
+      updated
     })
   }) catch _ {
-    return false
+    return Attempt { is_saved: false, found }
   }
 
-  true
+  Attempt { is_saved: true, found }
 }
 
 fn read_book(place: Place) -> Book {
   path = place.path() else return Book.new()
-  contents = io.read(path) catch io.Error { reason: :missing, .. } { return Book.new() }
-  decode(contents) else fail Damaged { path: path.display() }
+  contents = some(io.read(path)) catch io.Error { reason: :missing, .. } { none }
+  book_in(path, contents)
+}
+
+// A missing file, which has no contents, is an empty book.
+fn book_in(path: Path, contents: [u8]?) -> Book {
+  saved = contents else return Book.new()
+  decode(saved) else fail Damaged { path: path.display() }
 }
 
 // The file is a checksum of four bytes, and then the book.
