@@ -125,17 +125,17 @@ pub fn App.tick(edit self) {
   // The player's round is entered on the beat that ends it, and nothing else ever is. A best is the
   // player's own from start to end, so the book is told no more of a helped round than its fair.
   claim if not @round.is_over() or (old @round).is_over() {
-    Shelf.enter never called and Shelf.visit never called and identical(@shelf, old @shelf)
-  } else if @is_helped {
-    Shelf.enter never called
-      and Shelf.visit.calls.size == 1
-      and any Shelf.visit(_, seed) returned is_saved {
-        seed == @seed and @entry == Entry { is_new_best: false, is_saved }
-      }
+    Shelf.enter never called and identical(@shelf, old @shelf)
   } else {
     Shelf.enter.calls.size == 1
       and any Shelf.enter(_, seed, tune, entered) returned entry {
-        (seed, tune) == (@seed, @tune) and entered == Takings.of(@round) and @entry == entry
+        (seed, tune) == (@seed, @tune)
+          and @entry == entry
+          and if @is_helped {
+            entered is none and not entry.is_new_best
+          } else {
+            entered == Takings.of(@round)
+          }
       }
   }
 
@@ -151,11 +151,8 @@ pub fn App.tick(edit self) {
   } else if not @round.is_over() {
     @round.tick()
     if not @round.is_over() { return }
-    @entry = if @is_helped {
-      Entry { is_new_best: false, is_saved: @shelf.visit(@seed) }
-    } else {
-      @shelf.enter(@seed, @tune, Takings.of(@round))
-    }
+    takings = if @is_helped { none } else { some(Takings.of(@round)) }
+    @entry = @shelf.enter(@seed, @tune, takings)
   }
 }
 

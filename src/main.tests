@@ -158,7 +158,7 @@ test "however you leave, your bests and your last fair are in the book, or you'r
         is_owed = true
       }
     } else {
-      _ = kept.visit(finish.seed)
+      _ = kept.enter(finish.seed, :galop, none)
     }
 
     if finish.trouble is none { is_owed = false }

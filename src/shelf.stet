@@ -20,8 +20,9 @@ pub fn Place.path(self) -> Path? {
   }
 }
 
-// `book` is the file as it was last read, with this game's `unsaved` bests entered. It's frozen
-// because the game's whole state is copied at every beat.
+// `unsaved` is what this game has yet to get into the file: its new bests, and its last fair.
+// `book` is the file as it was last read, with those entered. It's frozen because the game's whole
+// state is copied at every beat.
 pub type Shelf { place: Place, pub readonly book: Frozen<Book>, unsaved: Book = Book.new() }
 
 // What came of entering a round.
@@ -41,51 +42,57 @@ pub fn Shelf.open(take place: Place) -> Shelf {
 
 pub fn Shelf.has_unsaved_bests(self) -> Bool { not @unsaved.bests.is_empty() }
 
-// Compares a round with the book as it stands, and saves it along with any unsaved bests.
-pub fn Shelf.enter(edit self, seed: u32, tune: Tune, round: Takings) -> Entry {
-  claim @book.best(seed, tune) is some(best) and not round.is_better_than(best)
-  claim if result.is_new_best { @book.best(seed, tune) == round }
+// Compares a finished round with the book as it stands, and saves it along with any unsaved bests.
+// A round that can't be a best comes with no `takings`, and only its fair is recorded.
+pub fn Shelf.enter(edit self, seed: u32, tune: Tune, takings: Takings?) -> Entry {
+  claim if takings is some(round) {
+    @book.best(seed, tune) is some(best) and not round.is_better_than(best)
+  } else {
+    identical(@unsaved.bests, old @unsaved.bests) or (result.is_saved and @unsaved.bests.is_empty())
+  }
+
+  claim if result.is_new_best { takings is some(round) and @book.best(seed, tune) == round }
 
   // Until a save works, no best is forgotten, and nor is the last fair.
   claim if not result.is_saved {
     keeps_every_best(old @unsaved, @unsaved)
       and @unsaved.last_fair == seed
-      and (not result.is_new_best or (@has_unsaved_bests() and @unsaved.best(seed, tune) == round))
+      and (not result.is_new_best
+        or (@has_unsaved_bests() and @unsaved.best(seed, tune) == takings))
   }
 
   // A book that can't be saved can often still be read.
   known = read_book(@place) catch _ { copy @book.value }
   var additions = copy @unsaved
-  _ = additions.enter(seed, tune, round)
+  _ = record(edit additions, seed, tune, takings)
   Attempt { is_saved, found } = save(@place, additions)
 
+  // What the save found is the latest, since another game may have had its turn in between.
   var standing = found else known
   standing.enter_all(@unsaved)
-  is_new_best = standing.enter(seed, tune, round)
+  is_new_best = record(edit standing, seed, tune, takings)
   @book = Frozen.of(standing)
-  @unsaved.visit(seed)
-  if is_saved { @unsaved = Book.new() } else if is_new_best { @unsaved = additions }
+
+  if is_saved {
+    @unsaved = Book.new()
+  } else if is_new_best {
+    @unsaved = additions
+  } else {
+    @unsaved.visit(seed)
+  }
+
   Entry { is_new_best, is_saved }
 }
 
-// Does the rest of what `enter` does, for a round that can't be a best. Returns whether the book
-// was saved.
-pub fn Shelf.visit(edit self, seed: u32) -> Bool {
-  claim identical(@unsaved.bests, old @unsaved.bests) or (result and @unsaved.bests.is_empty())
-  claim result or @unsaved.last_fair == seed
-
-  known = read_book(@place) catch _ { copy @book.value }
-  @unsaved.visit(seed)
-  Attempt { is_saved, found } = save(@place, @unsaved)
-
-  var standing = found else known
-  standing.enter_all(@unsaved)
-  @book = Frozen.of(standing)
-  if is_saved { @unsaved = Book.new() }
-  is_saved
+// Returns whether the round became the book's best.
+fn record(edit kept: Book, seed: u32, tune: Tune, takings: Takings?) -> Bool {
+  if takings is some(round) { return kept.enter(seed, tune, round) }
+  kept.visit(seed)
+  false
 }
 
-// Tries once more to save any unsaved bests, and the last fair with them.
+// Tries once more to save any unsaved bests, and the last fair with them. This is for leaving, so
+// there's no round to compare and no need to bring `book` up to date.
 pub fn Shelf.save_bests(edit self) {
   claim identical(@book, old @book)
   claim if (old self).has_unsaved_bests() {

@@ -39,7 +39,7 @@ test "a book that's damaged during a game isn't overwritten" {
   io.save("book", damage)
   expect game.enter(4, :galop, lost_round()) == unsaved_other
   expect game.enter(4, :waves, lost_round()) == unsaved_best
-  expect not game.visit(4)
+  expect game.enter(4, :galop, none) == unsaved_other
   expect io.read_text("book") == damage
   expect new_game() fails Damaged { path: "book" }
 
@@ -88,15 +88,15 @@ test "a book that's deleted during a game starts afresh" {
   expect game.enter(4, :galop, lost_round()) == saved_best
 }
 
-test "a visit saves its fair and any unsaved bests, sees another game's, and adds none" {
+test "a helped round saves its fair and any unsaved bests, sees another game's, and adds none" {
   var first = new_game(), second = new_game()
   Fs.free_bytes = 0
   expect first.enter(4, :galop, won_round()) == unsaved_best
-  expect not first.visit(6)
+  expect first.enter(6, :galop, none) == unsaved_other
 
   Fs.free_bytes = 1_000_000
   _ = second.enter(5, :galop, lost_round())
-  expect first.visit(7)
+  expect first.enter(7, :galop, none) == saved_other
   saved = read_book(:file("book"))
   expect saved.best(4, :galop) == won_round() and saved.best(5, :galop) == lost_round()
   expect saved.bests.size == 2 and saved.last_fair == 7 and first.book.value == saved
@@ -117,7 +117,7 @@ test "games that save at the same time, on a failing disk, lose no saved best" {
   were_saved = simulate(() => tasks.map(lengths, beats => {
     var game = new_game() catch _ { return false }
     _ = game.enter(u32(beats), :waves, lost_round())
-    if beats == 302 { _ = game.visit(4) }
+    if beats == 302 { _ = game.enter(4, :galop, none) }
     game.enter(4, :galop, won_round(beats)).is_saved
   }))
 
