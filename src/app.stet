@@ -10,12 +10,13 @@ import ./takings { Takings }
 // Whose round the player can watch: the level's own route, or their best.
 pub type Hand = old_hand | your_best
 
-pub data Demonstration { hand: Hand, round: Round }
+// The round that's being watched, as far as it has got.
+pub data Watching { hand: Hand, round: Round }
 
-// A round begins paused, so that the player can look the fair over. A pause holds a `demonstration`
-// too. `entry` is what came of entering the finished round in the book, and `page` is the fair
-// that the book is open at. `is_just_taken_over` lasts until the player first lets the round go on.
-// A round `is_helped` if the old hand played any beat of it.
+// A round begins paused, so that the player can look the fair over. A pause holds what they're
+// `watching` too. `entry` is what came of entering the finished round in the book, and `page` is
+// the fair that the book is open at. `is_just_taken_over` lasts until the player first lets the
+// round go on. A round `is_helped` if the old hand played any beat of it.
 pub type App {
   pub readonly seed: u32,
   pub readonly tune: Tune,
@@ -23,7 +24,7 @@ pub type App {
   pub readonly is_helped: Bool = false,
   pub readonly is_paused: Bool = true,
   pub readonly is_just_taken_over: Bool = false,
-  pub readonly demonstration: Demonstration? = none,
+  pub readonly watching: Watching? = none,
   pub readonly shelf: Shelf,
   pub readonly entry: Entry? = none,
   pub readonly page: u32? = none,
@@ -31,12 +32,12 @@ pub type App {
   // The level is always the one that the fair's and the tune's numbers give.
   claim @round.level == designer.design(@seed, @tune)
 
-  // A demonstration only comes on after the player's round, and plays the same level.
-  claim if @demonstration is some(shown) { @round.is_over() and shown.round.level == @round.level }
+  // Watching only comes after the player's round, and shows the same level.
+  claim if @watching is some(watched) { @round.is_over() and watched.round.level == @round.level }
 
-  // The old hand wins it.
-  claim if @demonstration is some(shown) and shown.hand is :old_hand {
-    is_on_route(shown.round) and (shown.round.has_every_fare() or not shown.round.is_over())
+  // The old hand wins that level.
+  claim if @watching is some(watched) and watched.hand is :old_hand {
+    is_on_route(watched.round) and (watched.round.has_every_fare() or not watched.round.is_over())
   }
 
   claim if @is_just_taken_over { @is_paused and not @round.is_over() }
@@ -47,7 +48,7 @@ pub type App {
     @round.is_over() and (@is_helped or @shelf.book.best(@seed, @tune) is not none)
   }
 
-  claim if @demonstration is some(shown) and shown.hand is :your_best {
+  claim if @watching is some(watched) and watched.hand is :your_best {
     @shelf.book.best(@seed, @tune) is not none
   }
 
@@ -76,7 +77,7 @@ spec fn is_ready(app: App, seed: u32, tune: Tune) -> Bool {
     and not app.is_helped
     and app.is_paused
     and not app.is_just_taken_over
-    and app.demonstration is none
+    and app.watching is none
     and app.entry is none
     and app.page is none
     and (round.beat, round.spot) == (0, round.level.start)
@@ -108,18 +109,18 @@ pub fn App.tick(edit self) {
     @round.leaned == old @round.leaned + @round.beat - old @round.beat
   }
 
-  // A demonstration plays on to the end, except in a pause.
-  claim if old @demonstration is some(before) {
+  // A watched round plays on to the end, except in a pause.
+  claim if old @watching is some(before) {
     is_still = @is_paused or before.round.is_over()
-    @demonstration is some(shown)
-      and shown.hand == before.hand
+    @watching is some(watched)
+      and watched.hand == before.hand
       and if is_still {
-        identical(shown, before)
+        identical(watched, before)
       } else {
-        shown.round.beat == before.round.beat + 1
+        watched.round.beat == before.round.beat + 1
       }
   } else {
-    @demonstration is none
+    @watching is none
   }
 
   // The player's round is entered on the beat that ends it, and nothing else ever is. A best is the
@@ -140,12 +141,12 @@ pub fn App.tick(edit self) {
   }
 
   if @is_paused { return }
-  if edit @demonstration is some(shown) {
-    match shown.hand {
-      :old_hand => shown.round.follow_route()
+  if edit @watching is some(watched) {
+    match watched.hand {
+      :old_hand => watched.round.follow_route()
       :your_best => {
         best = @shelf.book.best(@seed, @tune) else panic("a finished round leaves a best")
-        best.replay_beat(edit shown.round)
+        best.replay_beat(edit watched.round)
       }
     }
   } else if not @round.is_over() {
@@ -175,33 +176,32 @@ pub fn App.is_denied_best(self) -> Bool {
 
 // The round that's on the screen.
 pub fn App.shown(self) -> read Round {
-  if @demonstration is some(shown) { shown.round } else { @round }
+  if @watching is some(watched) { watched.round } else { @round }
 }
 
-// The route is only given away once the player has had their go. Either hand ends a demonstration.
-pub fn App.toggle_demonstration(edit self, hand: Hand) {
-  claim identical(self, App { ..old self, demonstration: @demonstration, is_paused: @is_paused })
-  claim (@demonstration is not none)
-    == (@round.is_over()
-      and old @demonstration is none
-      and (hand is :old_hand or @best() is not none))
-  claim if @demonstration is some(shown) {
-    shown.hand == hand and shown.round.beat == 0 and shown.round.fares() == 0
+// Starts watching this hand, or stops watching either. Nothing can be watched until the player has
+// had their go, so that the route isn't given away.
+pub fn App.toggle_watching(edit self, hand: Hand) {
+  claim identical(self, App { ..old self, watching: @watching, is_paused: @is_paused })
+  claim (@watching is not none)
+    == (@round.is_over() and old @watching is none and (hand is :old_hand or @best() is not none))
+  claim if @watching is some(watched) {
+    watched.hand == hand and watched.round.beat == 0 and watched.round.fares() == 0
   }
 
   // Every watching starts running, and no other pause is ended.
-  claim @is_paused == (old @is_paused and @demonstration is none)
+  claim @is_paused == (old @is_paused and @watching is none)
 
-  if @round.is_over() and @demonstration is none and (hand is :old_hand or @best() is not none) {
-    @demonstration = Demonstration { hand, round: Round.new(@round.level) }
+  if @round.is_over() and @watching is none and (hand is :old_hand or @best() is not none) {
+    @watching = Watching { hand, round: Round.new(@round.level) }
     @is_paused = false
   } else {
-    @demonstration = none
+    @watching = none
   }
 }
 
 pub fn App.can_take_over(self) -> Bool {
-  @page is none and @demonstration is some(shown) and not shown.round.is_over()
+  @page is none and @watching is some(watched) and not watched.round.is_over()
 }
 
 // Makes the round that's being watched the player's own.
@@ -209,13 +209,11 @@ pub fn App.take_over(edit self) {
   // Nobody moves, nobody pays, no time is added or used, and the lean and the waits stand.
   claim identical(@shown(), (old self).shown())
 
-  claim if old @page is none
-      and old @demonstration is some(watched)
-      and not watched.round.is_over() {
+  claim if old @page is none and old @watching is some(watched) and not watched.round.is_over() {
     identical(@round, watched.round)
       and @is_paused
       and @is_just_taken_over
-      and @demonstration is none
+      and @watching is none
       and @entry is none
       and @page is none
       and @is_helped == (watched.hand is :old_hand and not @round.leans.is_empty())
@@ -224,17 +222,17 @@ pub fn App.take_over(edit self) {
   }
 
   if not @can_take_over() { return }
-  shown = @demonstration.take() else panic("there's a round to take over")
-  @is_helped = shown.hand is :old_hand and shown.round.beat > 0
-  @round = shown.round
+  watched = @watching.take() else panic("there's a round to take over")
+  @is_helped = watched.hand is :old_hand and watched.round.beat > 0
+  @round = watched.round
   @is_paused = true
   @is_just_taken_over = true
   @entry = none
 }
 
-// Steering also starts the organ. That's all that it does to the old hand.
+// Steering also ends a pause. That's all that it does to a watched round, whoever's it is.
 pub fn App.steer(edit self, way: Way?) {
-  claim not @is_paused and identical(@demonstration, old @demonstration)
+  claim not @is_paused and identical(@watching, old @watching)
   claim @round.beat == old @round.beat and @round.spot == old @round.spot
   claim @round.leans == old @round.leans
   claim @round.paid_at == old @round.paid_at and identical(@round.waits, old @round.waits)
@@ -264,7 +262,7 @@ pub fn App.retry(edit self) {
   @is_helped = false
   @is_paused = true
   @is_just_taken_over = false
-  @demonstration = none
+  @watching = none
   @entry = none
   @page = none
 }

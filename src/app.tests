@@ -16,7 +16,7 @@ test "taking over at any beat, and steering the same way, gives the watched roun
   var watched = if hand is :your_best { copy app.round } else { Round.new(app.round.level) }
   while not watched.is_over() { watched.follow_route() }
 
-  app.toggle_demonstration(hand)
+  app.toggle_watching(hand)
   for _ in 0..moment % watched.beat { app.tick() }
   app.take_over()
   expect app.round.beat == moment % watched.beat

@@ -104,8 +104,8 @@ fn after_key(take app: App, key: Str) -> App {
     "p" => app.set_paused(not app.is_paused)
     "r" => app.retry()
     "b" => app.open_book()
-    "v" => app.toggle_demonstration(:old_hand)
-    "y" => app.toggle_demonstration(:your_best)
+    "v" => app.toggle_watching(:old_hand)
+    "y" => app.toggle_watching(:your_best)
     "t" => app.take_over()
     "n" | "\r" => app.next_tune()
     else => {}

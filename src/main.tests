@@ -203,7 +203,7 @@ test "however the game is suspended, and whatever it shows, it comes back just s
   (now, then) = (app.shown(), before.shown())
   expect (now.beat, now.spot, now.paid_at) == (then.beat, then.spot, then.paid_at)
   expect (now.lean, now.leaned) == (then.lean, then.leaned)
-  expect app.is_paused and app.demonstration?.hand == before.demonstration?.hand
+  expect app.is_paused and app.watching?.hand == before.watching?.hand
   expect (app.entry, app.page) == (before.entry, before.page)
   expect app.is_just_taken_over == before.is_just_taken_over
 }

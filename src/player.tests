@@ -202,7 +202,7 @@ pub fn summary(app: App) -> Summary {
     beat: app.round.beat,
     lean: app.round.lean,
     is_paused: app.is_paused,
-    watched: app.demonstration?.hand,
+    watched: app.watching?.hand,
     page: app.page,
   }
 }

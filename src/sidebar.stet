@@ -1,7 +1,7 @@
 // The words beside the picture: the score, the rides, the report and the keys.
 import extra/term_ui as ui
 import extra/tui { Color, Run, Style }
-import ./app { App, Demonstration }
+import ./app { App, Watching }
 import ./designer { Tune }
 import ./fair { Ring }
 import ./picture
@@ -25,7 +25,7 @@ pub fn show(state: App) {
   ui.label("")
   scoreboard(state.shown())
   ui.label("Best   {score(state.best())}")
-  if state.demonstration is some(shown) {
+  if state.watching is some(shown) {
     rides(shown.round)
     ui.label("")
     ui.text(commentary(shown, state.is_paused))
@@ -115,7 +115,7 @@ fn advice(state: App) -> Text {
   }
 }
 
-fn commentary(shown: Demonstration, is_paused: Bool) -> Text {
+fn commentary(shown: Watching, is_paused: Bool) -> Text {
   (invitation, who) = match shown.hand {
     :old_hand => ("Watch the old hand.", "The old hand")
     :your_best => ("Watch your best.", "Your best")

@@ -52,5 +52,5 @@ fn finish_round(edit app: App) {
 
 fn finish_and_watch(edit app: App, hand: Hand) {
   finish_round(edit app)
-  app.toggle_demonstration(hand)
+  app.toggle_watching(hand)
 }

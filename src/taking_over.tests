@@ -30,7 +30,7 @@ test "t is listed, and works, only while a watched round is on the screen and ha
   player.press("b")
   player.expect_no_taking_over()
   player.press("b")
-  expect player.app.demonstration is not none and player.screen().contains("Paused.")
+  expect player.app.watching is not none and player.screen().contains("Paused.")
   player.press("p")
   player.watch_to_end()
   player.expect_no_taking_over()

@@ -46,8 +46,8 @@ fn handle_keys(edit app: App) {
   if is_pressed(:char(' ')) { app.steer(none) }
   if is_pressed(:char('p')) { app.set_paused(not app.is_paused) }
   if is_pressed(:char('r')) { app.retry() }
-  if is_pressed(:char('v')) { app.toggle_demonstration(:old_hand) }
-  if is_pressed(:char('y')) { app.toggle_demonstration(:your_best) }
+  if is_pressed(:char('v')) { app.toggle_watching(:old_hand) }
+  if is_pressed(:char('y')) { app.toggle_watching(:your_best) }
   if is_pressed(:char('t')) { app.take_over() }
   if is_any_pressed([:char('n'), :enter]) { app.next_tune() }
   if is_pressed(:char('b')) { app.open_book() }
@@ -86,7 +86,7 @@ fn draw_page(app: App, seed: u32) {
 
 // It's the costliest gap in the report, and otherwise the one that the collector is waiting for.
 fn mark_of(app: App) -> Mark? {
-  if app.round.is_over() and app.demonstration is none {
+  if app.round.is_over() and app.watching is none {
     Mark { gap: try app.round.waits.worst()?.gap, reason: :reported }
   } else {
     Mark { gap: try app.shown().awaited_gap(), reason: :awaited }

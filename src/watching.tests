@@ -9,7 +9,7 @@ with Fs, Disk, FileInfo, FileControl = FakeDisk.new()
 test "v shows the level being won, but only afterward, and leaves the report alone" {
   var player = Player.new()
   player.press("vi")
-  expect player.app.demonstration is none
+  expect player.app.watching is none
   player.wait_for_end()
   report = player.screen()
   player.press("v")
