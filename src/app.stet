@@ -141,19 +141,31 @@ pub fn App.tick(edit self) {
   }
 
   if @is_paused { return }
-  if edit @watching is some(watched) {
-    match watched.hand {
-      :old_hand => watched.round.follow_route()
-      :your_best => {
-        best = @shelf.book.best(@seed, @tune) else panic("a finished round leaves a best")
-        best.replay_beat(edit watched.round)
-      }
+  if @watching is none { @play_own_beat() } else { @play_watched_beat() }
+}
+
+fn App.play_own_beat(edit self) {
+  if @round.is_over() { return }
+  @round.tick()
+  if @round.is_over() { @enter_round() }
+}
+
+// A helped round can't be a best, so the shelf isn't given its takings.
+fn App.enter_round(edit self) {
+  proved require @round.is_over()
+
+  takings = if @is_helped { none } else { some(Takings.of(@round)) }
+  @entry = @shelf.enter(@seed, @tune, takings)
+}
+
+fn App.play_watched_beat(edit self) {
+  edit watched = @watching else return
+  match watched.hand {
+    :old_hand => watched.round.follow_route()
+    :your_best => {
+      best = @shelf.book.best(@seed, @tune) else panic("a best is only watched if there is one")
+      best.replay_beat(edit watched.round)
     }
-  } else if not @round.is_over() {
-    @round.tick()
-    if not @round.is_over() { return }
-    takings = if @is_helped { none } else { some(Takings.of(@round)) }
-    @entry = @shelf.enter(@seed, @tune, takings)
   }
 }
 
