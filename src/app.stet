@@ -270,13 +270,8 @@ pub fn App.set_paused(edit self, is_paused: Bool) {
 pub fn App.retry(edit self) {
   claim @round.level == old @round.level and is_ready(self, old @seed, old @tune)
 
-  @round = Round.new(@round.level)
-  @is_helped = false
-  @is_paused = true
-  @is_just_taken_over = false
-  @watching = none
-  @entry = none
-  @page = none
+  // This is `App.new`, without the time that it takes to design the level again.
+  self = App { seed: @seed, tune: @tune, round: Round.new(@round.level), shelf: @shelf }
 }
 
 // Goes on once the round is over. After the last tune, the program begins again at the next fair.
