@@ -242,7 +242,7 @@ pub fn App.take_over(edit self) {
   @entry = none
 }
 
-// Steering also ends a pause. That's all that it does to a watched round, whoever's it is.
+// Steering also ends a pause. That's all that it does to the old hand or a watched best.
 pub fn App.steer(edit self, way: Way?) {
   claim not @is_paused and identical(@watching, old @watching)
   claim @round.beat == old @round.beat and @round.spot == old @round.spot
