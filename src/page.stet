@@ -3,7 +3,7 @@ import extra/term_ui as ui
 import extra/tui { Style }
 import ./book { Book }
 import ./designer { Tune }
-import ./sidebar { fares, heading, keys, muted, score, seconds }
+import ./wording { fares, heading, keys, muted, score, seconds }
 
 pub const width = 52
 const title_width = 26

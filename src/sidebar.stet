@@ -7,16 +7,14 @@ import ./fair { Ring }
 import ./picture
 import ./round { Round }
 import ./shelf { Entry }
-import ./takings { Takings }
+import ./wording { fares, heading, keys, muted, score, seconds }
 
 pub const width = 28
 
 // The organ's bar turns red for this many beats at the end.
 const closing_beats = 50
 
-pub const heading = Style { color: picture.gold, bold: true }
 const alarm: Color = :numbered(203)
-pub const muted = Style { color: :numbered(245) }
 
 pub fn show(state: App) {
   ui.label("CAROUSEL TICKET COLLECTOR", style: heading)
@@ -50,20 +48,6 @@ pub fn show(state: App) {
     keys("↑ in   ↓ out   Space stay")
     keys("p pause   r restart")
     keys("b book    q quit")
-  }
-}
-
-pub fn keys(line: Str) { ui.label(line, style: muted) }
-
-pub fn seconds(beats: Int) -> Text { "{(fair.beat_length * beats).float_seconds().to_fixed(1)} s" }
-
-pub fn fares(count: Int) -> Text { count.with_noun("fare", "fares") }
-
-pub fn score(best: read Takings?) -> Text {
-  match best {
-    none => "none yet"
-    some(won) if won.is_won() => "all, {seconds(won.spare_beats)} to spare"
-    some(lost) => "{lost.fares} of {lost.riders}"
   }
 }
 
