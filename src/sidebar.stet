@@ -23,32 +23,47 @@ pub fn show(state: App) {
   ui.label("")
   scoreboard(state.shown())
   ui.label("Best   {score(state.best())}")
-  if state.watching is some(shown) {
-    rides(shown.round)
-    ui.label("")
-    ui.text(commentary(shown, state.is_paused))
-    ui.spacer()
-    keys(if state.can_take_over() { "p pause   t take over" } else { "p pause" })
-    keys("v or y back to your report")
-    keys("n next tune   b book")
-    keys("r try again   q quit")
+  if state.watching is some(watched) {
+    while_watching(state, watched)
   } else if state.round.is_over() {
-    report(state.round, state.entry, state.is_denied_best())
-    ui.spacer()
-    keys("v watch the old hand do it")
-    if state.best() is not none { keys("y watch your best") }
-    keys("n next tune   b book")
-    keys("r try again   q quit")
+    after_round(state)
   } else {
-    rides(state.round)
-    ui.label("")
-    ui.text(advice(state))
-    ui.spacer()
-    legend()
-    keys("↑ in   ↓ out   Space stay")
-    keys("p pause   r restart")
-    keys("b book    q quit")
+    while_playing(state)
   }
+}
+
+fn while_playing(state: App) {
+  rides(state.round)
+  ui.label("")
+  ui.text(advice(state))
+  ui.spacer()
+  legend()
+  keys("↑ in   ↓ out   Space stay")
+  keys("p pause   r restart")
+  keys("b book    q quit")
+}
+
+fn after_round(state: App) {
+  report(state.round, state.entry, state.is_denied_best())
+  ui.spacer()
+  keys("v watch the old hand do it")
+  if state.best() is not none { keys("y watch your best") }
+  keys_to_move_on()
+}
+
+fn while_watching(state: App, watched: Watching) {
+  rides(watched.round)
+  ui.label("")
+  ui.text(commentary(watched, state.is_paused))
+  ui.spacer()
+  keys(if state.can_take_over() { "p pause   t take over" } else { "p pause" })
+  keys("v or y back to your report")
+  keys_to_move_on()
+}
+
+fn keys_to_move_on() {
+  keys("n next tune   b book")
+  keys("r try again   q quit")
 }
 
 fn scoreboard(shown: Round) {
@@ -99,13 +114,13 @@ fn advice(state: App) -> Text {
   }
 }
 
-fn commentary(shown: Watching, is_paused: Bool) -> Text {
-  (invitation, who) = match shown.hand {
+fn commentary(watched: Watching, is_paused: Bool) -> Text {
+  (invitation, who) = match watched.hand {
     :old_hand => ("Watch the old hand.", "The old hand")
     :your_best => ("Watch your best.", "Your best")
   }
 
-  played = shown.round
+  played = watched.round
   if not played.is_over() {
     return if is_paused { "Paused." } else { invitation }
   }
