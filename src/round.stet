@@ -124,6 +124,9 @@ pub fn Round.has_every_fare(self) -> Bool {
   not @paid_at.has(none)
 }
 
+// How much of the tune has still to be played.
+pub fn Round.beats_left(self) -> Size { @level.beats() - @beat }
+
 pub fn Round.is_over(self) -> Bool {
   // Nobody is stopped while there's music left and a fare to take.
   claim result == not (@beat < @level.route.size and @paid_at.has(none))

@@ -67,7 +67,7 @@ fn keys_to_move_on() {
 }
 
 fn scoreboard(shown: Round) {
-  beats_left = shown.level.beats() - shown.beat
+  beats_left = shown.beats_left()
   ui.label("Fares  {shown.fares()} of {shown.level.riders.size}", style: heading)
   ui.label("Organ  {seconds(beats_left)}")
 
@@ -126,7 +126,7 @@ fn commentary(watched: Watching, is_paused: Bool) -> Text {
   }
 
   if not played.has_every_fare() { return "{who} took {fares(played.fares())}." }
-  "{who} took every fare, with {seconds(played.level.beats() - played.beat)} to spare."
+  "{who} took every fare, with {seconds(played.beats_left())} to spare."
 }
 
 fn report(shown: Round, entry: Entry?, is_denied_best: Bool) {

@@ -42,7 +42,7 @@ pub fn Takings.of(played: Round) -> Takings {
   Takings {
     fares: played.fares(),
     riders: played.level.riders.size,
-    spare_beats: played.level.beats() - played.beat,
+    spare_beats: played.beats_left(),
     changes,
   }
 }
