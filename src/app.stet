@@ -145,6 +145,8 @@ pub fn App.tick(edit self) {
 }
 
 fn App.play_own_beat(edit self) {
+  proved require not @is_paused and @watching is none
+
   if @round.is_over() { return }
   @round.tick()
   if @round.is_over() { @enter_round() }
@@ -152,7 +154,7 @@ fn App.play_own_beat(edit self) {
 
 // A helped round can't be a best, so the shelf isn't given its takings.
 fn App.enter_round(edit self) {
-  proved require @round.is_over()
+  proved require @round.is_over() and @watching is none
 
   takings = if @is_helped { none } else { some(Takings.of(@round)) }
   @entry = @shelf.enter(@seed, @tune, takings)
