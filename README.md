@@ -1,112 +1,101 @@
 # Carousel Ticket Collector
-Six carousels turn, one inside another, each against its neighbors. You're the ticket collector. You can only step inward or outward through the gaps in the railings, and the rides do all your other traveling. Riders pay as they pass alongside you. Take every fare before the band organ stops.
+This is a game for the terminal. Six carousels turn, one inside another, each against its neighbors, and you're the ticket collector. You can only step inward or outward through the gaps in the railings, and the rides do all your other traveling. Riders pay as they pass alongside you. Try to take every fare before the band organ stops.
 
-Afterward you see the fares that you collected and the crossing where you lost the most time waiting, and you can watch an old hand win the same level. A takings book keeps your best round at each tune of each fair. While you watch the old hand or your best, you can take over and go on from there.
+Each numbered *fair* has six *tunes*, and each tune is a level with more riders and less time to spare than the one before. One try at a level is a *round*. Afterward, a report shows the fares that you collected and the crossing where you lost the most time waiting. You can then watch an old hand win the same level, or watch your own best round, and take over from either at any point.
 
 ## Running it
-It needs a terminal of at least 76 by 22, with Unicode. It looks best in 256 colors, and grows with the window.
+You need Stet to build the game, and a terminal of at least 76 columns by 22 rows, with Unicode, to play it. It looks best in 256 colors, and grows with the window.
 
     stet build
     tmp/main                       # where you left off, or else a random fair
     tmp/main --fair 42 --tune 6    # the same numbers always give the same level
-    tmp/main --book FILE           # another takings book
+    tmp/main --book FILE           # keep your best rounds in another file
 
-With neither `--fair` nor `--tune`, you start at the fair of your last finished round, at its first tune that you haven't won. If you've won all six, or the book is empty, it's a random fair.
+With neither `--fair` nor `--tune`, you start at the fair of your last finished round, at its first tune that you haven't won. If you've won all six, or haven't finished a round yet, it's a random fair.
+
+## A first round
+Once the game is built, run this command. It uses a book of its own, so it won't touch your best rounds.
+
+    tmp/main --fair 4 --tune 6 --book tmp/example-book
+
+Press ↑ once, and then nothing else. The organ starts, you step in at the next gap, and the Gondolas carry you around. After 35 seconds, this report appears beside the picture:
+
+    Fares  14 of 32
+    Organ  0.0 s
+    ····························
+    Best   14 of 32
+    The tune is over.
+    You collected 14 fares.
+    A new best!
+
+    Most time lost waiting
+    1.0 s at the 1 o'clock gap
+    between the Gondolas and the
+    Gallopers, marked ◆.
+
+"A new best!" appears only the first time. Now press `v` to watch the old hand take all 32 fares, `r` to try again, or `q` to quit.
 
 ## Playing
 You are `@`. A `$` is a rider who hasn't paid, an `o` is one who has, and a `◇` is a gap. An `&` is you and an unpaid rider in the same cell, which takes no fare by itself.
+
+A round starts paused, so that you can look the fair over, and any of the steering keys in the first three rows below starts it. It ends when the tune does, or as soon as you win by taking the last fare.
 
 | Key | What it does |
 |-|-|
 | ↑, `w` or `i` | Step inward at the next gap, which lights up as `◆` |
 | ↓, `s` or `o` | Step outward at the next gap |
 | Space | Stay on this ring after all |
-| `p`, `r`, `q` | Pause, restart the level, quit |
+| `p` | Pause, or go on |
+| `r` | Restart the level |
+| `q` | Quit |
 | Ctrl-Z | Suspend the game. Whatever was playing comes back paused, and waits for `p` or a steering key |
-| `v` | After a round, watch the old hand. `p` pauses it, and `p` or a steering key lets it go on |
-| `y` | After a round, watch your best in the same way. While you watch either, `v` or `y` goes back to your report |
+| `v` | After a round, watch the old hand win the same level |
+| `y` | After a round, watch your best at this level. While you watch either, `v` or `y` goes back to your report |
 | `t` | While you watch either, take over. The round on the screen replaces your last one, just as it stands, and waits for `p` or a steering key |
-| `b` | Open the book, which pauses the game. There, ← and → turn to another fair, `1` to `6` set up that tune of it, `b` closes it and `q` quits |
+| `b` | Open the book at this fair's page, which pauses the game. There, ← and → turn to another fair, `1` to `6` set up that tune of it, `b` closes it and `q` quits |
 | `n` or Enter | After a round, go on to the next tune |
 
 A capital does the same as its small letter.
 
-The riders on your own ring travel with you, so you have to meet them from the ring next door. Leave too early and you'll have to come back for someone. Leave too late and you'll wait for another gap. There are six tunes, and each has more riders and less time to spare.
+The riders on your own ring travel with you, so you have to meet them from the ring next door. Leave too early and you'll have to come back for someone. Leave too late and you'll wait for another gap.
 
 ## The takings book
-A round is entered and saved as soon as it ends, won or not. More fares is better, then more time to spare, and a tie keeps the older round.
+The takings book keeps your best round at each tune of each fair. A round is entered and saved as soon as it ends, won or not. More fares is better, then more time to spare, and a tie keeps the older round.
 
-A best is your own steering from start to end. So a round that you take over from your best can beat it, but one of which the old hand played any beat never becomes a best.
+A best is your own steering from start to end. So a round that you take over from your best can beat it, but if the old hand played any part of a round, it counts as *helped* and never becomes a best.
 
-The book is `$XDG_STATE_HOME/carousel/book`. If that variable isn't set, it's `%LOCALAPPDATA%\carousel\book` on Windows, and otherwise `~/.local/state/carousel/book`. Several games may share it. The book or its folder may be a symbolic link, such as to a synced folder. The game reads and saves through it, and leaves it a link.
+The book is the file `$XDG_STATE_HOME/carousel/book`. If that variable isn't set, it's `%LOCALAPPDATA%\carousel\book` on Windows, and otherwise `~/.local/state/carousel/book`. Several games may share it. The book or its folder may be a symbolic link, such as to a synced folder. The game reads and saves through it, and leaves it a link.
 
 If the book is unreadable or damaged at the start, the game names it and exits with status 1, and it never overwrites such a file. Move it away to begin a new one. If a save fails, the report says so, and the best is saved with the next round that can be.
 
 If you leave with a best still unsaved, by `q`, Ctrl-C, SIGTERM or closing the window, the game tries once more. If that fails too, it prints `carousel: the book couldn't be saved` on standard error, and `q` exits with status 1.
 
 ## What's proved
-A *beat* is a tenth of a second. You're *leaning* from when you ask for a step until you take it or change your mind.
+Stet's compiler proves the rules below for every level and every way of playing. The proofs stop at the game's state, so they don't cover what's drawn, which key does what, or the book's file. Nor do they rule out a crash.
 
-The proofs stop at the game's state: they don't cover what's drawn, which key does what, or the book's file. Nor do they rule out a panic.
+- **Moving.** Each ring turns at its own speed, against its neighbors, and keeps its riders in order. You leave a ring only by a step that you asked for, straight through the first gap that you come to.
+- **Fares.** During a round, each rider who comes alongside pays once, nobody else pays, and nobody on the next ring can slip past you. The fares are counted correctly.
+- **Levels.** Every level has a route that takes every fare before the tune ends, even if each key is pressed half a second early. The old hand follows it and wins, however you pause it.
+- **Lost time.** Each wait is charged to its crossing, no time is counted twice, and the crossing that's picked as the worst has the largest total.
+- **Pausing and watching.** A pause holds your round, and a restart gives the same level with nobody paid. Watching or reading the book changes neither your round nor the game's copy of the book.
+- **Taking over.** The watched round becomes yours just as it stands. If you then steer as it did, you get its steps, fares and time to spare.
+- **Bests.** Your round is entered once, as it ends, and a helped round is never entered as a best. In the book that it's compared with, it replaces the best exactly when it's better. A kept round plays again with the same steps, fares and end.
+- **Saving.** The book that a save prepares can be read back, and has each best that the save found, or a better one. A new best that couldn't be saved is kept for the next save. If it's still unsaved when you leave, the game says so, and doesn't exit with status 0.
 
-### Moving and fares
-- In each beat, either your ring carries you, or you step one ring the way that you're leaning, straight through a gap.
-- One asking is good for one step. It's taken at the first gap that your ride comes to, and a gap always lets you through.
-- Each ring has a speed of its own, and turns against its neighbors. Its places divide its circle evenly, and always keep their order.
-- At the end of each beat, the riders who are alongside and haven't paid do pay. Nobody else does, and nobody pays twice.
-- Nobody on the next ring can slip past between two beats, whether you ride or step.
-- The counts of fares, and of riders still to pay on each ring, are right.
-- A round lasts until the tune ends or everyone has paid, and then nothing changes it. Within a round, only a beat can move you or take a fare.
-
-### Levels
-- You start at the top of the outermost ring, with nobody alongside.
-- No two riders have the same place, so nobody can count as two fares.
-- Every level has a route from the start that takes every fare before the tune ends. The search for it can't go on forever.
-- A person can copy that route: the key for each of its steps can be pressed up to half a second early, and gives the very same step.
-
-### Lost time
-- A wait begins when you asked for the step, or at your last fare or step if that's earlier. So a fare that you take while leaning doesn't shorten it.
-- Asking again for the same way changes nothing. Any other steering withdraws your asking.
-- The time lost at a crossing is the sum of the waits before your steps through it. If the tune ends while you're leaning toward it, that wait counts too. No beat counts twice.
-- The crossing that's picked as the worst has the largest sum. In a tie, it's the one that you waited for first.
-
-### Pausing, watching and taking over
-- A pause holds the round, and without one each beat plays it on.
-- A restart gives the same level from its start, with nobody paid and no time lost.
-- You can only go on to the next tune after a round, and the tunes come in order. The book's page is the one other way to change tune.
-- You can only watch after your round, on the same level, and it always starts from the beginning, running.
-- However the old hand is paused, it keeps to the level's route and ends with every fare.
-- Taking over makes the watched round yours, and pauses it. Its time, your place, its fares, its waits and any step that's been asked for all stay as they are.
-- Taking over does nothing if you aren't watching, the watched round has ended or the book is open.
-- Once you've taken over, only you steer. If you steer as the watched round did, you get its steps, fares and time to spare.
-- Watching, or opening, turning and closing the book, changes neither your round and its report nor the game's copy of the book.
-
-### The takings book
-- Your round is entered once, as it ends, under its own fair and tune. Nothing else is entered, and nor is a round of which the old hand played any beat.
-- A round that's entered in a book becomes the best exactly when it's the first, has more fares, or has as many and more time to spare. No other best changes. That it's compared with the book as the file has it, and so that "A new best!" is right, is only tested.
-- What's kept of a round has its fares and its time to spare. Playing it again on the same level gives the same steps, the same fares at the same beats, and the same end.
-- The book that a save prepares can be read back, and has each best of the book that the save found, or a better one. That it also has your new best is only tested.
-- A new best that couldn't be saved is kept for the next save, and so is your last fair. If a best is still unsaved when you've left, the game says so, and doesn't exit with status 0. That every way of leaving first tries to save it is only tested.
-- Opening the book pauses the game at the present fair's page, and choosing a tune there sets it up for the fair shown.
-- The tune that's picked for you to come back to at a fair is the first whose best isn't a win.
+`stet prove --list-claims` prints the exact claims.
 
 ## What's only tested
-- Where an hour's gap is, how wide it is, how far a ring carries things in a beat, and how near "alongside" is. The proofs take those as given.
-- That a designed level is a good one: it seats its whole crowd, and its tune has the right time to spare. This is tested on generated fairs, and on some that are known to be hard. It isn't certain for every fair, since the designer would leave out a rider if even its longest routes never met them all.
-- The picture. It's read back at four sizes and compared with where you, the riders and the gaps really are. The arrows, railings and stripes are checked at one size each. That every unpaid rider can be seen, except under the report's mark, is tested on generated fairs, plays and windows.
-- The sidebar and the report, which are compared with the round as it's played.
-- The keys. Every printable key, the arrows and Enter are tried before, during and after a round, and while the old hand plays or is paused, while your best plays, just after you take over, and on the book's page.
-- The book's file: where it is on each system, that a new best reaches it, that damage is noticed and left alone, and that no saved best is lost to a full or failing disk, a power cut, a kill or other games that save at the same time. The file has a checksum against damage, which wouldn't stop a forger.
-- That the built game follows a link to the book or its folder, even one that's made during a game, and changes no other file.
-- Leaving by `q`, Ctrl-C or a signal, after generated rounds and troubles with the disk: each best and your last fair are in the book, or you're told. With no unsaved best, nothing is written or said. Closing the window is tried on the built game.
-- That a best plays again with the waits that it had, so that they're right in your report after you take over.
-- That `y` plays the best of the level that you're on, the page's words, totals and turning, and coming back to your last fair.
-- That a book of 1,000 full fairs is quick to open, read and save.
-- Freedom from panics. The tests play generated fairs, keys and window sizes, and fail at any panic.
-- That the game comes back paused, with nothing moved, after Ctrl-Z or being stopped by another program.
-- The options, the length of a beat, and the pause in a window that's too small.
+- **The measurements** are taken as given by the proofs. They are where a gap is and how wide, how fast things move, and how near "alongside" is.
+- **A level's quality** is tested on generated fairs, and on some hard ones. Each has its whole crowd and the right time to spare. That isn't certain for every fair, since a rider is left out if no route is found that meets them all.
+- **The screen and the controls** are tested by playing the game and reading the screen back. That covers the picture, the sidebar, the report, the book's page, the keys, the options, coming back to your last fair, and the pause after Ctrl-Z or in a small window.
+- **Watching your best** is tested to play the best of the level that you're on, with the waits that it had.
+- **Comparing and saving a round** are tested to use the book as the file has it, so that "A new best!" is right, and to put your new best in the file. So is the last try at saving, for each way of leaving.
+- **The book's file** is tested to be in the right place, to be reached through links, and to be quick with 1,000 full fairs. Damage is noticed and left alone, and no saved best is lost to a full or failing disk, a power cut, a kill or another game. Windows is only imitated, and the file's checksum wouldn't stop a forger.
+- **Freedom from crashes** is tested with generated fairs, keys and window sizes.
 
 ## The code
+NOTES.md has the rules that a change has to keep. To check one, run `stet prove --thorough` and then `stet test --thorough --scripts`.
+
 | File in src/ | What it has |
 |-|-|
 | fair.stet | The rings, railings and gaps, and how things move |
@@ -116,5 +105,9 @@ The proofs stop at the game's state: they don't cover what's drawn, which key do
 | takings.stet, book.stet | What's kept of a round, and the best of them at each level |
 | shelf.stet | The book's file |
 | app.stet | Pausing, restarting, watching, taking over, entering a round, and going from tune to tune |
-| view.stet, picture.stet, sidebar.stet, page.stet | The keys and the screen |
+| view.stet | The keys, and the layout of the screen |
+| picture.stet, sidebar.stet, page.stet | The fairground, the words beside it, and the book's page |
+| wording.stet | The wording and styles that the sidebar and the page share |
 | main.stet | The options and the terminal |
+
+A module's tests are in the .tests file of the same name. Those that play the game at its screen are grouped by subject, in keys, drawing, sidebar, report, watching, taking_over, bests, page and view, and their helpers are in player.tests. samples.tests and situations.tests set up rounds and games for other tests, and games.tests runs whole games on a simulated machine. The scripts in test/ run the built game on a real terminal.

@@ -5,6 +5,26 @@ import ./player { Player, down, up }
 
 with Fs, Disk, FileInfo, FileControl = FakeDisk.new()
 
+test "the README's first round ends with the report that it shows" {
+  var player = Player.new(4, :galop)
+  player.press_at(350, up)
+  player.wait_for_end()
+  expect player.sidebar()[4..16].join("\n") == """
+    Fares  14 of 32
+    Organ  0.0 s
+    ····························
+    Best   14 of 32
+    The tune is over.
+    You collected 14 fares.
+    A new best!
+
+    Most time lost waiting
+    1.0 s at the 1 o'clock gap
+    between the Gondolas and the
+    Gallopers, marked ◆.
+    """
+}
+
 test "the report gives the fares, and names and marks the costliest crossing" {
   var player = Player.new()
   player.press("i")
